@@ -1,0 +1,50 @@
+fn seen(second: Int, value: Int, quantity: NonNegative) -> Summary {
+  Summary.of_one(Observation { time: Moment.from_seconds(second), value, quantity })
+}
+
+test "a summary has the first, highest, lowest and last value" {
+  summary = seen(1, 10, 1).followed_by(seen(2, 14, 2)).followed_by(seen(2, 7, 3))
+  expect summary.followed_by(seen(5, 9, 4)) == Summary {
+    open: 10,
+    high: 14,
+    low: 7,
+    close: 9,
+    first_time: Moment.from_seconds(1),
+    last_time: Moment.from_seconds(5),
+    count: 4,
+    quantity: 10,
+    weighted_sum: 95,
+  }
+}
+
+test "the average is weighted by quantity" {
+  summary = seen(0, 10, 3).followed_by(seen(0, 20, 1))
+  expect summary.float_average() == 12.5
+  expect summary.average() == 12
+  expect summary.average(:half_up) == 13
+}
+
+test "a negative average is rounded as asked" {
+  summary = seen(0, -10, 3).followed_by(seen(0, -20, 1))
+  expect summary.average() == -12
+  expect summary.average(:floor) == -13
+}
+
+test "a value with no quantity moves the high but not the average" {
+  bid = seen(0, 99, 0)
+  expect bid.average() is none and bid.float_average() is none
+  summary = bid.followed_by(seen(1, 5, 2))
+  expect summary.high == 99 and summary.average() == 5
+}
+
+test "the average is exact at the ends of an Int" {
+  value = each(Int.min_value(), Int.max_value())
+  summary = seen(0, value, Int.max_value() - 1).followed_by(seen(0, value, 1))
+  expect summary.average() == value
+}
+
+test "a quantity or a count that doesn't fit is refused" {
+  expect seen(0, 1, Int.max_value()).followed_by(seen(0, 1, 1)) fails :too_large
+  crowded = Summary { ..seen(0, 1, 1), count: Int.max_value() }
+  expect crowded.followed_by(seen(0, 1, 1)) fails :too_large
+}
