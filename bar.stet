@@ -3,6 +3,7 @@
 part of bars
 
 pub type NonNegative = Int where it >= 0
+pub type Positive = Int where it >= 1
 
 // A value that was seen at some time, such as a price, and its weight, such as the number sold.
 pub data Observation { time: Moment, value: Int, quantity: NonNegative }
@@ -85,4 +86,20 @@ fn Summary.followed_by(self, later: Summary) -> Summary fails Problem {
     quantity,
     weighted_sum: @weighted_sum + later.weighted_sum,
   }
+}
+
+// Returns the bar that runs from a summary's first observation to its last.
+fn Bar.around(summary: Summary) -> Bar {
+  Bar { start: summary.first_time, end: summary.last_time, summary }
+}
+
+// Adds later observations to the earlier ones, if there are any.
+fn extended(earlier: Summary?, later: Summary) -> Summary fails Problem {
+  require is_in_order(earlier, later.first_time)
+
+  if earlier is some(seen) { seen.followed_by(later) } else { later }
+}
+
+fn is_in_order(earlier: Summary?, time: Moment) -> Bool {
+  if earlier is some(seen) { seen.last_time <= time } else { true }
 }

@@ -3,16 +3,19 @@
 
 pub module
 
-part bar
+part bar, builder
 
 must not panic
 
 // Why an observation or a bar was refused.
-pub type Problem = too_large
+pub type Problem =
+  | late(Moment)  // It's earlier than this time, which the series has already reached.
+  | too_large     // A bar's quantity or count wouldn't fit in an Int.
 
 Problem is Shown {
   fn text(self) -> Text {
     match self {
+      :late(reached) => "the series has already reached {reached}"
       :too_large => "a bar's quantity or count wouldn't fit in an Int"
     }
   }

@@ -1,0 +1,30 @@
+import bars { Bar, Builder, NonNegative, Observation, Rule }
+
+pub fn at(second: Int) -> Moment { Moment.from_seconds(second) }
+
+pub fn seen(second: Int, value: Int, quantity: NonNegative) -> Observation {
+  Observation { time: at(second), value, quantity }
+}
+
+pub data Series { finished: List<Bar> = [], open: Bar? = none }
+
+pub fn build(rule: Rule, observations: [Observation]) -> Series {
+  var builder = Builder(rule), finished = List<Bar>()
+  for observation in observations {
+    if builder.add(observation) is some(bar) { finished.push(bar) }
+  }
+
+  Series { finished, open: builder.open }
+}
+
+// Writes a bar as "START-END OPEN/HIGH/LOW/CLOSE xQUANTITY", with its times in seconds.
+pub fn show(bar: Bar?) -> Text {
+  Bar { start, end, summary } = bar else return "none"
+  span = "{start.seconds()}-{end.seconds()}"
+  s = summary else return "{span} empty"
+  "{span} {s.open}/{s.high}/{s.low}/{s.close} x{s.quantity}"
+}
+
+pub fn Series.shown(self) -> List<Text> {
+  @finished.map(bar => show(bar)) + ["open: {show(@open)}"]
+}
