@@ -3,7 +3,7 @@
 
 pub module
 
-part bar, builder
+part bar, builder, finished
 
 must not panic
 

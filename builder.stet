@@ -4,7 +4,8 @@ part of bars
 
 // What ends a bar.
 pub type Rule =
-  | count(Positive)     // A bar ends as soon as it has this many observations.
+  | count(Positive)  // A bar ends as soon as it has this many observations.
+  | volume(Positive)  // A bar ends as soon as it holds this quantity, and any excess is carried on.
   | range(NonNegative)  // A value that would put high and low further apart starts a new bar.
 
 // Turns a series of observations into bars. It keeps only the bar that's being filled.
@@ -14,17 +15,24 @@ pub type Builder {
   reached: Moment?,         // An observation from before this time is late.
 }
   claim if @open?.summary is some(seen) { @reached is some(time) and seen.last_time <= time }
+  claim if @rule is :volume(target) { quantity_of(@open) < target }
 
 pub fn Builder.new(rule: Rule) -> Builder { Builder { rule, open: none, reached: none } }
 
-// Adds an observation, and returns the bar that it finished, if any. Observations have to come in
+// Adds an observation, and returns the bars that it finished. Observations have to come in
 // order of time, though several may have the same time. One that's refused changes nothing.
-pub fn Builder.add(edit self, observation: Observation) -> Bar? fails Problem {
+pub fn Builder.add(edit self, observation: Observation) -> Finished fails Problem {
   claim if fails { identical(self, old self) }
+  claim if succeeds {
+    result.quantity() + quantity_of(@open) == quantity_of(old @open) + observation.quantity
+  }
+
+  claim if succeeds and @rule is :volume(target) { result.each_holds(target) }
 
   if @reached is some(time) and observation.time < time { fail :late(time) }
   step = match @rule {
     :count(target) => add_by_count(@open?.summary, observation, target)
+    :volume(target) => add_by_volume(@open?.summary, observation, target)
     :range(limit) => add_by_range(@open?.summary, observation, limit)
   }
 
@@ -34,14 +42,43 @@ pub fn Builder.add(edit self, observation: Observation) -> Bar? fails Problem {
 }
 
 // What an observation leads to. The builder only changes once all of this has been worked out.
-data Step { finished: Bar? = none, open: Bar? = none }
+data Step { finished: Finished = Finished {}, open: Bar? = none }
 
 fn add_by_count(held: Summary?, observation: Observation, target: Positive) -> Step fails Problem {
   require is_in_order(held, observation.time)
 
   summary = extended(held, Summary.of_one(observation))
   bar = Bar.around(summary)
-  if summary.count >= target { Step { finished: bar } } else { Step { open: bar } }
+  if summary.count >= target {
+    Step { finished: Finished { first: bar } }
+  } else {
+    Step { open: bar }
+  }
+}
+
+// An observation that fills the bar is cut into the piece that does so, as many whole bars as the
+// excess makes, and a remainder that opens the next bar.
+fn add_by_volume(held: Summary?, observation: Observation, target: Positive) -> Step fails Problem {
+  require is_in_order(held, observation.time), (held?.quantity else 0) < target
+
+  room = target - (held?.quantity else 0)
+  if observation.quantity < room {
+    return Step { open: Bar.around(extended(held, Summary.of_one(observation))) }
+  }
+
+  filled = extended(held, Summary.of_one(Observation { ..observation, quantity: room }))
+  excess = observation.quantity - room
+  whole_bars = Run.copies(carried_over(observation, target), excess / target)
+  remainder = excess % target
+  Step {
+    finished: Finished { first: Bar.around(filled), rest: whole_bars },
+    open: if remainder > 0 { carried_over(observation, remainder) } else { none },
+  }
+}
+
+// Returns a bar of a later piece of an observation, which has been counted where it began.
+fn carried_over(observation: Observation, quantity: Positive) -> Bar {
+  Bar.around(Summary { ..Summary.of_one(Observation { ..observation, quantity }), count: 0 })
 }
 
 fn add_by_range(held: Summary?, observation: Observation, limit: NonNegative) -> Step
@@ -50,7 +87,7 @@ fn add_by_range(held: Summary?, observation: Observation, limit: NonNegative) ->
 
   incoming = Summary.of_one(observation)
   if held is some(seen) and range_with(seen, observation.value) > limit {
-    return Step { finished: Bar.around(seen), open: Bar.around(incoming) }
+    return Step { finished: Finished { first: Bar.around(seen) }, open: Bar.around(incoming) }
   }
 
   Step { open: Bar.around(extended(held, incoming)) }

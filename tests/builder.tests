@@ -7,6 +7,40 @@ test "a count bar is finished by its last observation" {
   expect build(:count(3), observations).shown() == ["1-4 10/14/7/7 x3", "open: 6-6 9/9/9/9 x4"]
 }
 
+test "an observation is split over as many volume bars as it fills" {
+  series = build(:volume(100), [seen(1, 10, 60), seen(2, 20, 270)])
+  expect series.shown() == [
+    "1-2 10/20/10/20 x100",
+    "2-2 20/20/20/20 x100",
+    "2-2 20/20/20/20 x100",
+    "open: 2-2 20/20/20/20 x30",
+  ]
+
+  expect series.finished.map(bar => bar.summary?.average()) == [14, 20, 20]
+  expect series.finished.map(bar => bar.summary?.count) == [2, 0, 0]
+}
+
+test "an observation that just fills a volume bar leaves no trace in the next" {
+  observations = [seen(1, 50, 20), seen(2, 7, 1)]
+  expect build(:volume(10), observations[..1]).open is none
+  expect show(build(:volume(10), observations).open) == "2-2 7/7/7/7 x1"
+}
+
+test "the largest observation makes its volume bars only as they're read" {
+  var builder = Builder(:volume(1))
+  var finished = builder.add(seen(1, 10, Int.max_value()))
+  expect finished.size() == Int.max_value()
+  for _ in 0..3 { expect show(finished.next()) == "1-1 10/10/10/10 x1" }
+  expect finished.size() == Int.max_value() - 3
+}
+
+test "a volume bar doesn't overflow, however large its target" {
+  most = Int.max_value()
+  series = build(:volume(most), [seen(1, most, most - 1), seen(2, most, most)])
+  expect series.finished.map(bar => bar.quantity()) == [most]
+  expect series.open?.quantity() == most - 1
+}
+
 test "a range bar stays open at its limit, and a value beyond it starts the next" {
   observations = [seen(1, 10, 1), seen(2, 13, 1), seen(3, 11, 1), seen(4, 9, 5)]
   expect build(:range(3), observations[..3]).shown() == ["open: 1-3 10/13/10/11 x3"]
@@ -21,7 +55,8 @@ test "no range bars are made up to bridge a jump, even across all of an Int" {
 }
 
 test "a late observation is refused, even once its bar is finished" {
-  var builder = Builder(each(Rule.count(1), Rule.count(9), Rule.range(5)))
+  var builder =
+    Builder(each(Rule.count(1), Rule.count(9), Rule.volume(1), Rule.volume(9), Rule.range(5)))
   _ = builder.add(seen(5, 10, 1))
   before = show(builder.open)
   expect builder.add(seen(4, 11, 1)) fails Problem.late(at(5))

@@ -10,10 +10,7 @@ pub data Series { finished: List<Bar> = [], open: Bar? = none }
 
 pub fn build(rule: Rule, observations: [Observation]) -> Series {
   var builder = Builder(rule), finished = List<Bar>()
-  for observation in observations {
-    if builder.add(observation) is some(bar) { finished.push(bar) }
-  }
-
+  for observation in observations { finished.append(builder.add(observation).list()) }
   Series { finished, open: builder.open }
 }
 

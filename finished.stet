@@ -1,0 +1,61 @@
+// The bars that one call has finished.
+
+part of bars
+
+// The bars that a call finished, oldest first. Loop over it with `for`, or call `list()`.
+//
+// One observation can finish any number of bars, so they're only made as they're read. This takes
+// the same memory however many there are.
+pub type Finished { first: Bar? = none, rest: Run = :nothing }
+
+// Bars that are alike enough to be described all at once.
+type Run = nothing | copies(Bar, RunLength)
+
+// It leaves room to count the bar that comes before the run.
+type RunLength = Int where 0 <= it < Int.max_value()
+
+pub Finished is Iterator {
+  fn next(edit self) -> Bar? {
+    claim (result is none) == ((old self).size() == 0)
+    claim @size() == max((old self).size() - 1, 0)
+    claim if result is some(bar) {
+      bar.quantity() + @quantity() == (old self).quantity()
+    } else {
+      (old self).quantity() == 0 and @quantity() == 0
+    }
+
+    if @first.take() is some(bar) { return bar }
+    match @rest {
+      :copies(bar, left) if left > 0 => {
+        @rest = :copies(bar, left - 1)
+        bar
+      }
+      else => none
+    }
+  }
+}
+
+// Returns how many bars are left to read, without making them.
+pub fn Finished.size(self) -> Int {
+  in_run = match @rest {
+    :nothing => 0
+    :copies(_, left) => left
+  }
+
+  in_run + if @first is none { 0 } else { 1 }
+}
+
+// The total quantity of the bars that are left.
+pub spec fn Finished.quantity(self) -> Int {
+  quantity_of(@first) + if @rest is :copies(bar, left) { bar.quantity() * left } else { 0 }
+}
+
+// Whether each bar that's left holds exactly this quantity.
+pub spec fn Finished.each_holds(self, target: Int) -> Bool {
+  (@first is none or quantity_of(@first) == target)
+    and if @rest is :copies(bar, left) and left > 0 { bar.quantity() == target }
+}
+
+pub spec fn quantity_of(bar: Bar?) -> Int {
+  if bar is some(held) { held.quantity() } else { 0 }
+}
