@@ -3,20 +3,22 @@
 
 pub module
 
-part bar, builder, finished
+part bar, builder, finished, periods
 
 must not panic
 
 // Why an observation or a bar was refused.
 pub type Problem =
-  | late(Moment)  // It's earlier than this time, which the series has already reached.
-  | too_large     // A bar's quantity or count wouldn't fit in an Int.
+  | late(Moment)       // It's earlier than this time, which the series has already reached.
+  | too_large          // A bar's quantity or count wouldn't fit in an Int.
+  | time_out_of_range  // Its period would start or end outside the range of a Moment.
 
 Problem is Shown {
   fn text(self) -> Text {
     match self {
       :late(reached) => "the series has already reached {reached}"
       :too_large => "a bar's quantity or count wouldn't fit in an Int"
+      :time_out_of_range => "a period would start or end too far from 1970"
     }
   }
 }

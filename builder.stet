@@ -4,6 +4,7 @@ part of bars
 
 // What ends a bar.
 pub type Rule =
+  | time(Periods)  // There's a bar for each period, which ends once a later time is seen.
   | count(Positive)  // A bar ends as soon as it has this many observations.
   | volume(Positive)  // A bar ends as soon as it holds this quantity, and any excess is carried on.
   | range(NonNegative)  // A value that would put high and low further apart starts a new bar.
@@ -16,6 +17,9 @@ pub type Builder {
 }
   claim if @open?.summary is some(seen) { @reached is some(time) and seen.last_time <= time }
   claim if @rule is :volume(target) { quantity_of(@open) < target }
+  claim if @rule is :time(periods) and @open is some(bar) {
+    periods.has(bar) and @reached is some(time) and bar.start <= time < bar.end
+  }
 
 pub fn Builder.new(rule: Rule) -> Builder { Builder { rule, open: none, reached: none } }
 
@@ -28,9 +32,13 @@ pub fn Builder.add(edit self, observation: Observation) -> Finished fails Proble
   }
 
   claim if succeeds and @rule is :volume(target) { result.each_holds(target) }
+  claim if succeeds and @rule is :time(_) {
+    @open is some(bar) and not bar.is_empty() and bar.start <= observation.time < bar.end
+  }
 
   if @reached is some(time) and observation.time < time { fail :late(time) }
   step = match @rule {
+    :time(periods) => add_by_time(@open, observation, periods)
     :count(target) => add_by_count(@open?.summary, observation, target)
     :volume(target) => add_by_volume(@open?.summary, observation, target)
     :range(limit) => add_by_range(@open?.summary, observation, limit)
@@ -41,8 +49,57 @@ pub fn Builder.add(edit self, observation: Observation) -> Finished fails Proble
   step.finished
 }
 
+// Says that time has passed, and returns the time bars that ended at or before `now`. Without this,
+// a time bar stays open until a later observation arrives. If no bar has begun, the one that `now`
+// is in begins. It does nothing under the other rules, or if `now` is before the open bar's end.
+pub fn Builder.advance(edit self, now: Moment) -> Finished fails Problem {
+  claim if fails { identical(self, old self) }
+  claim if succeeds {
+    result.quantity() + quantity_of(@open) == quantity_of(old @open)
+  }
+
+  claim if succeeds and @rule is :time(_) { @open is some(bar) and now < bar.end }
+  claim if @rule is not :time(_) {
+    succeeds and result.size() == 0 and identical(self, old self)
+  }
+
+  :time(periods) = @rule else return Finished {}
+  if @open is some(bar) and now < bar.end { return Finished {} }
+  next = periods.bar_at(now)
+  finished = finished_before(next, @open, periods)
+  @open = next
+
+  // It isn't `now`, since an observation that's a little behind the clock can still join this bar.
+  @reached = next.start
+  finished
+}
+
 // What an observation leads to. The builder only changes once all of this has been worked out.
 data Step { finished: Finished = Finished {}, open: Bar? = none }
+
+fn add_by_time(open: Bar?, observation: Observation, periods: Periods) -> Step fails Problem {
+  require is_in_order(open?.summary, observation.time)
+  proved require if open is some(bar) { periods.has(bar) and bar.start <= observation.time }
+
+  incoming = Summary.of_one(observation)
+  if open is some(bar) and observation.time < bar.end {
+    return Step { open: Bar { ..bar, summary: extended(bar.summary, incoming) } }
+  }
+
+  next = periods.bar_at(observation.time)
+  Step { finished: finished_before(next, open, periods), open: Bar { ..next, summary: incoming } }
+}
+
+// Returns the time bar that was open, and an empty one for each period between it and the next.
+fn finished_before(next: Bar, open: Bar?, periods: Periods) -> Finished {
+  require if open is some(bar) { bar.end <= next.start }
+
+  bar = open else return Finished {}
+  Finished {
+    first: bar,
+    rest: :gap(Gap { start: bar.end, end: next.start, length: periods.length }),
+  }
+}
 
 fn add_by_count(held: Summary?, observation: Observation, target: Positive) -> Step fails Problem {
   require is_in_order(held, observation.time)

@@ -9,7 +9,10 @@ part of bars
 pub type Finished { first: Bar? = none, rest: Run = :nothing }
 
 // Bars that are alike enough to be described all at once.
-type Run = nothing | copies(Bar, RunLength)
+type Run = nothing | copies(Bar, RunLength) | gap(Gap)
+
+// A stretch of periods in which nothing was observed.
+data Gap { start: Moment, end: Moment, length: Length } where start <= end
 
 // It leaves room to count the bar that comes before the run.
 type RunLength = Int where 0 <= it < Int.max_value()
@@ -30,6 +33,11 @@ pub Finished is Iterator {
         @rest = :copies(bar, left - 1)
         bar
       }
+      :gap(gap) if gap.end - gap.start >= gap.length => {
+        bar = Bar { start: gap.start, end: gap.start + gap.length, summary: none }
+        @rest = :gap(Gap { ..gap, start: bar.end })
+        bar
+      }
       else => none
     }
   }
@@ -40,6 +48,7 @@ pub fn Finished.size(self) -> Int {
   in_run = match @rest {
     :nothing => 0
     :copies(_, left) => left
+    :gap(gap) => (gap.end - gap.start) / gap.length
   }
 
   in_run + if @first is none { 0 } else { 1 }
@@ -53,7 +62,11 @@ pub spec fn Finished.quantity(self) -> Int {
 // Whether each bar that's left holds exactly this quantity.
 pub spec fn Finished.each_holds(self, target: Int) -> Bool {
   (@first is none or quantity_of(@first) == target)
-    and if @rest is :copies(bar, left) and left > 0 { bar.quantity() == target }
+    and if @rest is :copies(bar, left) and left > 0 {
+      bar.quantity() == target
+    } else {
+      @rest is not :gap(_)
+    }
 }
 
 pub spec fn quantity_of(bar: Bar?) -> Int {

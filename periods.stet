@@ -1,0 +1,36 @@
+// Divides time into the periods that time bars cover.
+
+part of bars
+
+pub type Length = Duration where it > 0s
+
+// Periods of one length that follow each other, before and after one that starts at `origin`.
+pub data Periods { length: Length, origin: Moment }
+
+// By default periods line up with the clock in UTC, so that hours start on the hour.
+pub fn Periods.new(length: Length, origin: Moment = Moment.epoch()) -> Periods {
+  Periods { length, origin }
+}
+
+// Returns the empty bar of the period that a time is in.
+fn Periods.bar_at(self, time: Moment) -> Bar fails Problem {
+  claim if succeeds {
+    result.is_empty() and @has(result) and result.start <= time < result.end
+  }
+
+  // A Moment's own arithmetic would clamp, and so cut the period short.
+  length = @length.micros()
+  micros = time.micros() - (time - @origin).micros().floor_mod(length)
+  start = Moment.checked_from_micros(micros) else fail Problem.time_out_of_range
+  end = Moment.checked_from_micros(micros + length) else fail Problem.time_out_of_range
+  Bar { start, end, summary: none }
+}
+
+// Whether a bar covers exactly one of these periods.
+pub spec fn Periods.has(self, bar: Bar) -> Bool {
+  bar.end - bar.start == @length and @has_boundary(bar.start)
+}
+
+pub spec fn Periods.has_boundary(self, time: Moment) -> Bool {
+  (time - @origin).micros().floor_mod(@length.micros()) == 0
+}

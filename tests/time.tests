@@ -1,0 +1,81 @@
+import bars { Builder, Periods, Problem, Rule }
+import ./helpers { at, build, seen, show }
+
+const minutes = Rule.time(Periods(1m))
+
+test "a time bar covers its start but not its end" {
+  series = build(minutes, [seen(61, 10, 1), seen(119, 12, 2), seen(120, 9, 4)])
+  expect series.shown() == ["60-120 10/12/10/12 x3", "open: 120-180 9/9/9/9 x4"]
+}
+
+test "a period with no observations has an empty bar" {
+  series = build(minutes, [seen(0, 10, 1), seen(200, 12, 2)])
+  expect series.shown()
+    == ["0-60 10/10/10/10 x1", "60-120 empty", "120-180 empty", "open: 180-240 12/12/12/12 x2"]
+
+  expect series.finished.map(bar => bar.is_empty()) == [false, true, true]
+}
+
+test "a bar whose observations have no quantity isn't empty" {
+  expect build(minutes, [seen(0, 10, 0)]).open?.is_empty() == false
+}
+
+test "periods line up with their origin, before it and before 1970" {
+  periods = Periods(1m, origin: at(each(-585, 15, 615)))
+  expect build(:time(periods), [seen(-46, 1, 1), seen(-45, 2, 1)]).shown()
+    == ["-105--45 1/1/1/1 x1", "open: -45-15 2/2/2/2 x1"]
+}
+
+test "the clock finishes bars when no observation does" {
+  var builder = Builder(minutes)
+  _ = builder.add(seen(10, 5, 1))
+  expect builder.advance(at(each(-100, 59))).size() == 0
+  expect builder.advance(at(120)).map(bar => show(bar)) == ["0-60 5/5/5/5 x1", "60-120 empty"]
+  expect show(builder.open) == "120-180 empty"
+}
+
+test "the clock can start a series before its first observation" {
+  var builder = Builder(minutes)
+  expect builder.advance(at(0)).size() == 0
+  expect builder.add(seen(70, 5, 1)).map(bar => show(bar)) == ["0-60 empty"]
+}
+
+test "an observation behind the clock is only late if its bar is finished" {
+  var builder = Builder(minutes)
+  _ = builder.advance(at(90))
+  expect builder.add(seen(59, 5, 1)) fails Problem.late(at(60))
+  _ = builder.add(seen(60, 6, 1))
+  expect show(builder.open) == "60-120 6/6/6/6 x1"
+}
+
+test "the clock does nothing under the other rules" {
+  var builder = Builder(each(Rule.count(9), Rule.volume(9), Rule.range(9)))
+  _ = builder.add(seen(1, 5, 1))
+  expect builder.advance(at(1000)).size() == 0
+  _ = builder.add(seen(2, 6, 1))
+  expect show(builder.open) == "1-2 5/6/5/6 x2"
+}
+
+test "a gap of ten thousand years makes its empty bars only as they're read" {
+  var builder = Builder(:time(Periods(1us)))
+  _ = builder.add(seen(0, 5, 1))
+  finished = builder.add(seen(315_569_520_000, 6, 1))
+  expect finished.size() == 315_569_520_000_000_000
+  expect finished.get(2)?.start == Moment.epoch() + 2us
+}
+
+test "a period that doesn't fit in a Moment's range is refused, and not cut short" {
+  var builder = Builder(:time(Periods(24h)))
+  expect builder.add(seen(-576_460_752_303, 5, 1)) fails :time_out_of_range
+  _ = builder.add(seen(0, 5, 1))
+  expect builder.add(seen(576_460_752_303, 5, 1)) fails :time_out_of_range
+  expect builder.advance(at(576_460_752_303)) fails :time_out_of_range
+  expect show(builder.open) == "0-86400 5/5/5/5 x1"
+}
+
+test "an observation that would overflow a time bar is refused" {
+  var builder = Builder(minutes)
+  _ = builder.add(seen(0, 5, Int.max_value()))
+  expect builder.add(seen(1, 5, 1)) fails :too_large
+  expect builder.add(seen(60, 5, 1)).size() == 1
+}
