@@ -25,3 +25,24 @@ pub fn show(bar: Bar?) -> Text {
 pub fn Series.shown(self) -> List<Text> {
   @finished.map(bar => show(bar)) + ["open: {show(@open)}"]
 }
+
+// Generated numbers are kept small, so that ties and exact fits are common.
+pub type Few = Int where 1 <= it <= 6
+pub type Origin = Int where -30 <= it <= 30
+
+pub data Move {
+  wait: Int where 0 <= it <= 8,
+  value: Int where -6 <= it <= 6,
+  quantity: Int where 0 <= it <= 15,
+}
+
+// The series starts a little before 1970, so that it has times on both sides.
+pub fn observations_of(moves: [Move]) -> List<Observation> {
+  var second = -20, observations = List<Observation>()
+  for move in moves {
+    second += move.wait
+    observations.push(seen(second, move.value, move.quantity))
+  }
+
+  observations
+}

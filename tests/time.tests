@@ -1,5 +1,5 @@
-import bars { Builder, Periods, Problem, Rule }
-import ./helpers { at, build, seen, show }
+import bars { Bar, Builder, Periods, Problem, Rule }
+import ./helpers { Few, Move, Series, at, build, observations_of, seen, show }
 
 const minutes = Rule.time(Periods(1m))
 
@@ -78,4 +78,20 @@ test "an observation that would overflow a time bar is refused" {
   _ = builder.add(seen(0, 5, Int.max_value()))
   expect builder.add(seen(1, 5, 1)) fails :too_large
   expect builder.add(seen(60, 5, 1)).size() == 1
+}
+
+test "following the clock finishes the same bars, only sooner" (moves: List<Move>, length: Few) {
+  rule = Rule.time(Periods(length * 1s))
+  observations = observations_of(moves)
+  var builder = Builder(rule), finished = List<Bar>()
+  for observation in observations {
+    if builder.open is not none {
+      finished.append(builder.advance(observation.time - 2s).list())
+    }
+
+    finished.append(builder.advance(observation.time).list())
+    expect builder.add(observation).size() == 0
+  }
+
+  expect Series { finished, open: builder.open } == build(rule, observations)
 }
