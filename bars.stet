@@ -3,13 +3,13 @@
 
 pub module
 
-part bar, builder, finished, periods
+part bar, builder, combine, finished, periods
 
 must not panic
 
 // Why an observation or a bar was refused.
 pub type Problem =
-  | late(Moment)       // It's earlier than this time, which the series has already reached.
+  | late(Moment)       // It starts before this time, which the series has reached.
   | too_large          // A bar's quantity or count wouldn't fit in an Int.
   | time_out_of_range  // Its period would start or end outside the range of a Moment.
 

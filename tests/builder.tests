@@ -1,15 +1,15 @@
 import bars { Builder, Problem, Rule }
-import ./helpers { at, build, seen, show }
+import ./helpers { at, build, seen, show, shown }
 
 test "a count bar is finished by its last observation" {
   observations = [seen(1, 10, 1), seen(2, 14, 2), seen(4, 7, 0), seen(6, 9, 4)]
-  expect build(:count(3), observations[..3]).shown() == ["1-4 10/14/7/7 x3", "open: none"]
-  expect build(:count(3), observations).shown() == ["1-4 10/14/7/7 x3", "open: 6-6 9/9/9/9 x4"]
+  expect shown(build(:count(3), observations[..3])) == ["1-4 10/14/7/7 x3", "open: none"]
+  expect shown(build(:count(3), observations)) == ["1-4 10/14/7/7 x3", "open: 6-6 9/9/9/9 x4"]
 }
 
 test "an observation is split over as many volume bars as it fills" {
   series = build(:volume(100), [seen(1, 10, 60), seen(2, 20, 270)])
-  expect series.shown() == [
+  expect shown(series) == [
     "1-2 10/20/10/20 x100",
     "2-2 20/20/20/20 x100",
     "2-2 20/20/20/20 x100",
@@ -43,8 +43,8 @@ test "a volume bar doesn't overflow, however large its target" {
 
 test "a range bar stays open at its limit, and a value beyond it starts the next" {
   observations = [seen(1, 10, 1), seen(2, 13, 1), seen(3, 11, 1), seen(4, 9, 5)]
-  expect build(:range(3), observations[..3]).shown() == ["open: 1-3 10/13/10/11 x3"]
-  expect build(:range(3), observations).shown() == ["1-3 10/13/10/11 x3", "open: 4-4 9/9/9/9 x5"]
+  expect shown(build(:range(3), observations[..3])) == ["open: 1-3 10/13/10/11 x3"]
+  expect shown(build(:range(3), observations)) == ["1-3 10/13/10/11 x3", "open: 4-4 9/9/9/9 x5"]
 }
 
 test "no range bars are made up to bridge a jump, even across all of an Int" {

@@ -1,12 +1,10 @@
-import bars { Bar, Builder, NonNegative, Observation, Rule }
+import bars { Bar, Builder, NonNegative, Observation, Rule, Series }
 
 pub fn at(second: Int) -> Moment { Moment.from_seconds(second) }
 
 pub fn seen(second: Int, value: Int, quantity: NonNegative) -> Observation {
   Observation { time: at(second), value, quantity }
 }
-
-pub data Series { finished: List<Bar> = [], open: Bar? = none }
 
 pub fn build(rule: Rule, observations: [Observation]) -> Series {
   var builder = Builder(rule), finished = List<Bar>()
@@ -22,8 +20,8 @@ pub fn show(bar: Bar?) -> Text {
   "{span} {s.open}/{s.high}/{s.low}/{s.close} x{s.quantity}"
 }
 
-pub fn Series.shown(self) -> List<Text> {
-  @finished.map(bar => show(bar)) + ["open: {show(@open)}"]
+pub fn shown(series: Series) -> List<Text> {
+  series.finished.map(bar => show(bar)) + ["open: {show(series.open)}"]
 }
 
 // Generated numbers are kept small, so that ties and exact fits are common.

@@ -1,7 +1,7 @@
 // Compares the builder with slow, plain versions of each rule, which see the whole series at once.
 
-import bars { Bar, Observation, Periods, Summary }
-import ./helpers { Few, Move, Origin, Series, at, build, observations_of }
+import bars { Bar, Observation, Periods, Series, Summary }
+import ./helpers { Few, Move, Origin, at, build, observations_of }
 
 // The part of an observation that's in one bar.
 data Piece { time: Moment, value: Int, quantity: Int, is_first: Bool = true }

@@ -1,16 +1,16 @@
-import bars { Bar, Builder, Periods, Problem, Rule }
-import ./helpers { Few, Move, Series, at, build, observations_of, seen, show }
+import bars { Bar, Builder, Periods, Problem, Rule, Series }
+import ./helpers { Few, Move, at, build, observations_of, seen, show, shown }
 
 const minutes = Rule.time(Periods(1m))
 
 test "a time bar covers its start but not its end" {
   series = build(minutes, [seen(61, 10, 1), seen(119, 12, 2), seen(120, 9, 4)])
-  expect series.shown() == ["60-120 10/12/10/12 x3", "open: 120-180 9/9/9/9 x4"]
+  expect shown(series) == ["60-120 10/12/10/12 x3", "open: 120-180 9/9/9/9 x4"]
 }
 
 test "a period with no observations has an empty bar" {
   series = build(minutes, [seen(0, 10, 1), seen(200, 12, 2)])
-  expect series.shown()
+  expect shown(series)
     == ["0-60 10/10/10/10 x1", "60-120 empty", "120-180 empty", "open: 180-240 12/12/12/12 x2"]
 
   expect series.finished.map(bar => bar.is_empty()) == [false, true, true]
@@ -22,7 +22,7 @@ test "a bar whose observations have no quantity isn't empty" {
 
 test "periods line up with their origin, before it and before 1970" {
   periods = Periods(1m, origin: at(each(-585, 15, 615)))
-  expect build(:time(periods), [seen(-46, 1, 1), seen(-45, 2, 1)]).shown()
+  expect shown(build(:time(periods), [seen(-46, 1, 1), seen(-45, 2, 1)]))
     == ["-105--45 1/1/1/1 x1", "open: -45-15 2/2/2/2 x1"]
 }
 

@@ -1,0 +1,58 @@
+import bars { Bar, Periods, Problem, Rule, Series, coarsen, combine }
+import ./helpers { Few, Move, at, build, observations_of, seen, show, shown }
+
+// Six bars of a minute, of which the second, fourth and fifth are empty.
+fn minutes() -> List<Bar> {
+  observations = [seen(0, 10, 3), seen(130, 30, 1), seen(300, 7, 2), seen(360, 1, 1)]
+  build(:time(Periods(1m)), observations).finished
+}
+
+test "a combined bar weighs each bar's average by its quantity" {
+  whole = combine(minutes()[..3])
+  expect show(whole) == "0-180 10/30/10/30 x4"
+  expect whole?.summary?.average() == 15
+}
+
+test "empty bars add their time to a combined bar, and no values" {
+  expect show(combine(minutes()[1..5])) == "60-300 30/30/30/30 x1"
+  expect show(combine(minutes()[3..5])) == "180-300 empty"
+}
+
+test "no bars make no bars" {
+  expect combine([]) is none
+  expect coarsen([], 2) == Series {}
+}
+
+test "bars that are left over make the open bar" {
+  expect shown(coarsen(minutes(), 4)) == ["0-240 10/30/10/30 x4", "open: 240-360 7/7/7/7 x2"]
+}
+
+test "bars that are out of order or repeated are refused, even in different groups" {
+  pair = [minutes()[2], minutes()[each(0, 2)]]
+  expect combine(pair) fails Problem.late(at(180))
+  expect coarsen(pair, each(1, 2)) fails Problem.late(at(180))
+}
+
+test "bars whose total doesn't fit are refused" {
+  large = build(:count(1), [seen(0, 1, Int.max_value()), seen(1, 1, 1)]).finished
+  expect combine(large) fails :too_large
+  expect coarsen(large, 2) fails :too_large
+}
+
+test "coarsening gives the bars that a larger target would have" (
+  moves: List<Move>,
+  target: Few,
+  factor: Few,
+) {
+  observations = observations_of(moves)
+  (fine_rule, coarse_rule) = each(
+    (Rule.count(target), Rule.count(target * factor)),
+    (Rule.volume(target), Rule.volume(target * factor)),
+  )
+
+  fine = build(fine_rule, observations)
+  coarse = coarsen(fine.finished, factor)
+  direct = build(coarse_rule, observations)
+  expect coarse.finished == direct.finished
+  expect combine([coarse.open, fine.open].filter_map(bar => bar)) == direct.open
+}
