@@ -12,6 +12,7 @@ pub type Problem =
   | late(Moment)       // It starts before this time, which the series has reached.
   | too_large          // A bar's quantity or count wouldn't fit in an Int.
   | time_out_of_range  // Its period would start or end outside the range of a Moment.
+  | crosses(Moment)    // A bar is on both sides of this boundary between coarser periods.
 
 Problem is Shown {
   fn text(self) -> Text {
@@ -19,6 +20,7 @@ Problem is Shown {
       :late(reached) => "the series has already reached {reached}"
       :too_large => "a bar's quantity or count wouldn't fit in an Int"
       :time_out_of_range => "a period would start or end too far from 1970"
+      :crosses(boundary) => "a bar crosses the start of a period, at {boundary}"
     }
   }
 }

@@ -38,20 +38,71 @@ pub fn coarsen(bars: [Bar], factor: Positive) -> Series fails Problem {
   Series { finished, open }
 }
 
+// Combines the bars in each period into a time bar, such as minutes into hours. The last period is
+// open unless its bars reach its end. A period that has no bars at all, not even empty ones, is
+// left out, since nothing says what happened in it.
+pub fn coarsen_by_time(bars: [Bar], periods: Periods) -> Series fails Problem {
+  claim if succeeds { result.quantity() == total_quantity(bars) }
+  claim if succeeds {
+    every bar in result.finished { periods.has(bar) }
+  }
+
+  check_order(bars)
+  var finished = List<Bar>(), open: Bar? = none
+  for at, bar in bars {
+    invariant total_quantity(finished) + quantity_of(open) == total_quantity(bars[..at])
+    invariant every done in finished { periods.has(done) }
+    invariant if open is some(whole) {
+      at > 0
+        and periods.has(whole)
+        and whole.start <= bars[at - 1].end
+        and is_in_order(whole.summary, bars[at - 1].end)
+    }
+
+    if open is some(whole) and whole.end <= bar.start {
+      finished.push(whole)
+      open = none
+    }
+
+    whole = absorbed(open else periods.bar_at(bar.start), bar)
+    if bar.end == whole.end {
+      finished.push(whole)
+      open = none
+    } else {
+      open = whole
+    }
+  }
+
+  Series { finished, open }
+}
+
+// Adds a finer bar to the time bar of the period that it starts in.
+fn absorbed(whole: Bar, bar: Bar) -> Bar fails Problem {
+  require whole.start <= bar.start, is_in_order(whole.summary, bar.start)
+
+  // A bar can't be cut in two, since it no longer says which observations were on which side.
+  if bar.end > whole.end or bar.summary?.last_time == whole.end { fail :crosses(whole.end) }
+  Bar { ..whole, summary: summary_of_both(whole, bar) }
+}
+
 fn check_order(bars: [Bar]) fails Problem {
+  claim succeeds == every at in 1..bars.size { bars[at - 1].end <= bars[at].start }
+
   for at in 1..bars.size {
     if bars[at].start < bars[at - 1].end { fail :late(bars[at - 1].end) }
   }
 }
 
 fn joined(earlier: Bar?, later: Bar) -> Bar fails Problem {
-  Bar { start, end, summary } = earlier else return later
-  if later.start < end { fail :late(end) }
-  Bar {
-    start,
-    end: later.end,
-    summary: if later.summary is some(seen) { extended(summary, seen) } else { summary },
-  }
+  bar = earlier else return later
+  if later.start < bar.end { fail :late(bar.end) }
+  Bar { start: bar.start, end: later.end, summary: summary_of_both(bar, later) }
+}
+
+fn summary_of_both(earlier: Bar, later: Bar) -> Summary? fails Problem {
+  require is_in_order(earlier.summary, later.start)
+
+  if later.summary is some(seen) { extended(earlier.summary, seen) } else { earlier.summary }
 }
 
 pub spec fn total_quantity(bars: [Bar]) -> Int { bars.sum(bar => bar.quantity()) }

@@ -1,5 +1,5 @@
-import bars { Bar, Periods, Problem, Rule, Series, coarsen, combine }
-import ./helpers { Few, Move, at, build, observations_of, seen, show, shown }
+import bars { Bar, Periods, Problem, Rule, Series, coarsen, coarsen_by_time, combine }
+import ./helpers { Few, Move, Origin, at, build, observations_of, seen, show, shown }
 
 // Six bars of a minute, of which the second, fourth and fifth are empty.
 fn minutes() -> List<Bar> {
@@ -21,6 +21,7 @@ test "empty bars add their time to a combined bar, and no values" {
 test "no bars make no bars" {
   expect combine([]) is none
   expect coarsen([], 2) == Series {}
+  expect coarsen_by_time([], Periods(1h)) == Series {}
 }
 
 test "bars that are left over make the open bar" {
@@ -31,12 +32,14 @@ test "bars that are out of order or repeated are refused, even in different grou
   pair = [minutes()[2], minutes()[each(0, 2)]]
   expect combine(pair) fails Problem.late(at(180))
   expect coarsen(pair, each(1, 2)) fails Problem.late(at(180))
+  expect coarsen_by_time(pair, Periods(1m)) fails Problem.late(at(180))
 }
 
 test "bars whose total doesn't fit are refused" {
   large = build(:count(1), [seen(0, 1, Int.max_value()), seen(1, 1, 1)]).finished
   expect combine(large) fails :too_large
   expect coarsen(large, 2) fails :too_large
+  expect coarsen_by_time(large, Periods(1m)) fails :too_large
 }
 
 test "coarsening gives the bars that a larger target would have" (
@@ -55,4 +58,46 @@ test "coarsening gives the bars that a larger target would have" (
   direct = build(coarse_rule, observations)
   expect coarse.finished == direct.finished
   expect combine([coarse.open, fine.open].filter_map(bar => bar)) == direct.open
+}
+
+test "coarser time bars line up with the clock, wherever the finer ones begin" {
+  expect shown(coarsen_by_time(minutes()[1..5], Periods(2m)))
+    == ["0-120 empty", "120-240 30/30/30/30 x1", "open: 240-360 empty"]
+}
+
+test "a period is finished once its bars reach its end" {
+  expect coarsen_by_time(minutes()[..2], Periods(3m)).finished.is_empty()
+  expect shown(coarsen_by_time(minutes()[..3], Periods(3m)))
+    == ["0-180 10/30/10/30 x4", "open: none"]
+}
+
+test "a period with no bars is left out, and not called empty" {
+  expect shown(coarsen_by_time([minutes()[0], minutes()[5]], Periods(2m)))
+    == ["0-120 10/10/10/10 x3", "240-360 7/7/7/7 x2", "open: none"]
+}
+
+test "a bar that's in two periods is refused" {
+  expect coarsen_by_time(minutes(), Periods(90s)) fails Problem.crosses(at(90))
+
+  // This bar ends at 60 too, but unlike a time bar it has an observation there.
+  pair = build(:count(2), [seen(10, 1, 1), seen(60, 2, 1)]).finished
+  expect coarsen_by_time(pair, Periods(1m)) fails Problem.crosses(at(60))
+}
+
+test "coarsening by time gives the bars that a longer period would have" (
+  moves: List<Move>,
+  length: Few,
+  factor: Few,
+  origin: Origin,
+) {
+  observations = observations_of(moves)
+  longer = Periods(length * factor * 1s, at(origin))
+  fine = build(:time(Periods(length * 1s, at(origin))), observations)
+  direct = build(:time(longer), observations)
+  expect coarsen_by_time(fine.finished, longer).finished == direct.finished
+  expect all_bars(coarsen_by_time(all_bars(fine), longer)) == all_bars(direct)
+}
+
+fn all_bars(series: Series) -> List<Bar> {
+  if series.open is some(bar) { series.finished + [bar] } else { series.finished }
 }
