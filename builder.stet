@@ -12,8 +12,8 @@ pub type Rule =
 // Turns a series of observations into bars. It keeps only the bar that's being filled.
 pub type Builder {
   pub readonly rule: Rule,
-  pub readonly open: Bar?,  // The bar that's being filled, if one has begun.
-  reached: Moment?,         // An observation from before this time is late.
+  pub readonly open: Bar?,        // The bar that's being filled, if one has begun.
+  pub readonly reached: Moment?,  // An observation from before this time is late.
 }
   claim if @open?.summary is some(seen) { @reached is some(time) and seen.last_time <= time }
   claim if @rule is :volume(target) { quantity_of(@open) < target }

@@ -69,6 +69,17 @@ pub spec fn Finished.each_holds(self, target: Int) -> Bool {
     }
 }
 
+// Whether the bars that are left are just the empty ones of the periods from `start` to `end`.
+pub spec fn Finished.is_gap(self, periods: Periods, start: Moment, end: Moment) -> Bool {
+  @first is none
+    and @rest is :gap(gap)
+    and gap.start == start
+    and gap.end == end
+    and gap.length == periods.length
+    and periods.has_boundary(start)
+    and periods.has_boundary(end)
+}
+
 pub spec fn quantity_of(bar: Bar?) -> Int {
   if bar is some(held) { held.quantity() } else { 0 }
 }
