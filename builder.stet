@@ -26,7 +26,13 @@ pub fn Builder.new(rule: Rule) -> Builder { Builder { rule, open: none, reached:
 // Adds an observation, and returns the bars that it finished. Observations have to come in
 // order of time, though several may have the same time. One that's refused changes nothing.
 pub fn Builder.add(edit self, observation: Observation) -> Finished fails Problem {
-  claim if fails { identical(self, old self) }
+  claim if (old self).is_late(observation) {
+    fails
+  } else if (old self).has_room(observation) {
+    succeeds
+  }
+
+  claim if fails { identical(self, old self) } else { @reached == observation.time }
   claim if succeeds {
     result.quantity() + quantity_of(@open) == quantity_of(old @open) + observation.quantity
   }
@@ -72,6 +78,19 @@ pub fn Builder.advance(edit self, now: Moment) -> Finished fails Problem {
   // It isn't `now`, since an observation that's a little behind the clock can still join this bar.
   @reached = next.start
   finished
+}
+
+pub spec fn Builder.is_late(self, observation: Observation) -> Bool {
+  @reached is some(time) and observation.time < time
+}
+
+// Whether an observation is clear of the limits of an Int and of a Moment.
+pub spec fn Builder.has_room(self, observation: Observation) -> Bool {
+  quantity_of(@open) + observation.quantity <= Int.max_value()
+    and (@open?.summary?.count else 0) < Int.max_value()
+    and if @rule is :time(periods) {
+      observation.time.micros().abs() + periods.length.micros() <= 1 << 59
+    }
 }
 
 // What an observation leads to. The builder only changes once all of this has been worked out.

@@ -13,6 +13,15 @@ pub fn combine(bars: [Bar]) -> Bar? fails Problem {
     whole.is_empty() == bars.all(bar => bar.is_empty())
   }
 
+  // The high and the low are those of some finer bar, and no finer bar goes beyond them.
+  claim if succeeds and result?.summary is some(seen) {
+    (any bar in bars { bar.summary?.high == seen.high })
+      and (any bar in bars { bar.summary?.low == seen.low })
+      and every bar in bars {
+        if bar.summary is some(finer) { seen.low <= finer.low and finer.high <= seen.high }
+      }
+  }
+
   var whole: Bar? = none
   for bar in bars { whole = joined(whole, bar) }
   whole
