@@ -13,3 +13,14 @@
 5. Time bars follow each other with no gap or overlap, and each observation is in the bar that covers its time.
 6. Combining bars gives the bars that the same observations would have made at the coarser size.
 7. An observation that's refused changes nothing.
+
+## Other rules
+- A time series begins with the period of its first observation or its first `advance`. There are no empty bars before that.
+- A time bar whose observations all have a quantity of 0 isn't empty.
+- Periods have a fixed length, so they don't follow calendar months or daylight saving.
+- A count, volume or range bar starts at its first observation and ends at its last.
+- An observation that's split is counted only in the bar where it begins, so the counts add up to the number of observations. A volume bar that holds only the excess has a count of 0.
+- An observation that exactly fills a volume bar leaves nothing in the next, and no bar is open until another arrives.
+- `advance` does nothing under the other rules, or with a time before the open bar's end. An observation from before the time that it was given can still join the open bar.
+- `average()` rounds a tie to the even number, unless it's given another rounding.
+- Bars that are combined may have gaps between them. A coarser bar sums up just the bars that it was given, and `coarsen_by_time` leaves out a period that has none.
