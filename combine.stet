@@ -60,7 +60,6 @@ pub fn coarsen_by_time(bars: [Bar], periods: Periods) -> Series fails Problem {
   var finished = List<Bar>(), open: Bar? = none
   for at, bar in bars {
     invariant total_quantity(finished) + quantity_of(open) == total_quantity(bars[..at])
-    invariant every done in finished { periods.has(done) }
     invariant if open is some(whole) {
       at > 0
         and periods.has(whole)

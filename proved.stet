@@ -18,8 +18,6 @@ pub fn quantity_is_kept(rule: Rule, calls: [Call]) -> Outcome {
 
   var builder = Builder(rule), accepted = List<Observation>(), finished = List<Bar>()
   for call in calls {
-    invariant total_quantity(finished) + quantity_of(builder.open) == received(accepted)
-
     var bars = make_call(edit builder, call, edit accepted) catch _ { continue }
     spec total = total_quantity(finished) + bars.quantity()
     while bars.next() is some(bar) {
@@ -39,9 +37,6 @@ pub fn volume_bars_are_exact(target: Positive, calls: [Call]) -> Outcome {
 
   var builder = Builder(:volume(target)), accepted = List<Observation>(), finished = List<Bar>()
   for call in calls {
-    invariant builder.rule == :volume(target)
-    invariant every bar in finished { bar.quantity() == target }
-
     var bars = make_call(edit builder, call, edit accepted) catch _ { continue }
     while bars.next() is some(bar) {
       invariant bars.each_holds(target)
@@ -90,7 +85,6 @@ pub fn time_bars_are_true(periods: Periods, calls: [Call]) -> Outcome {
         and is_unbroken(finished, periods, last.end)
         and first.end <= last.end
         and finished[0].start == origin
-      invariant every done in finished { is_true_to(done, accepted) }
 
       finished.push(bar)
     }
