@@ -1,0 +1,8 @@
+test "each problem says what went wrong" {
+  noon = Moment.from_seconds(43_200)
+  expect "{Problem.late(noon)}" == "the series has already reached 1970-01-01T12:00:00.000Z"
+  expect "{Problem.too_large}" == "a bar's quantity or count wouldn't fit in an Int"
+  expect "{Problem.time_out_of_range}" == "a period would start or end too far from 1970"
+  expect "{Problem.crosses(noon)}"
+    == "a bar crosses the start of a period, at 1970-01-01T12:00:00.000Z"
+}
