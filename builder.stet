@@ -65,8 +65,10 @@ pub fn Builder.advance(edit self, now: Moment) -> Finished fails Problem {
   }
 
   claim if succeeds and @rule is :time(_) { @open is some(bar) and now < bar.end }
-  claim if @rule is not :time(_) {
+  claim if @rule is not :time(_) or (old @open is some(bar) and now < bar.end) {
     succeeds and result.size() == 0 and identical(self, old self)
+  } else if succeeds {
+    @open is some(next) and next.is_empty() and next.start <= now and @reached == next.start
   }
 
   :time(periods) = @rule else return Finished {}

@@ -34,3 +34,8 @@ pub spec fn Periods.has(self, bar: Bar) -> Bool {
 pub spec fn Periods.has_boundary(self, time: Moment) -> Bool {
   (time - @origin).micros().floor_mod(@length.micros()) == 0
 }
+
+// When the period that a time is in starts. That may be too early for a Moment.
+pub spec fn Periods.start_micros(self, time: Moment) -> Int {
+  @origin.micros() + (time - @origin).micros().floor_div(@length.micros()) * @length.micros()
+}

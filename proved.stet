@@ -93,6 +93,35 @@ pub fn time_bars_are_true(periods: Periods, calls: [Call]) -> Outcome {
   Outcome { accepted, finished, open: builder.open }
 }
 
+// After any calls, an observation is refused as late just if an accepted call has overtaken it.
+// This goes by the calls alone, and not by the time that the builder says it has reached.
+pub fn only_the_overtaken_are_late(rule: Rule, calls: [Call], next: Observation) -> Verdict {
+  claim result.is_late == any call in result.accepted { overtakes(call, next.time, rule) }
+
+  var builder = Builder(rule), accepted = List<Call>(), observations = List<Observation>()
+  for call in calls {
+    invariant builder.rule == rule
+    invariant if rule is :time(_) and builder.open is none { builder.reached is none }
+    invariant builder.is_late(next) == any each in accepted { overtakes(each, next.time, rule) }
+
+    _ = make_call(edit builder, call, edit observations) catch _ { continue }
+    accepted.push(call)
+  }
+
+  _ = builder.add(next) catch problem { return Verdict { accepted, is_late: problem is :late(_) } }
+  Verdict { accepted, is_late: false }
+}
+
+pub data Verdict { accepted: List<Call>, is_late: Bool }
+
+// Whether a call is an observation from after this time, or moves the clock to a later period.
+spec fn overtakes(call: Call, time: Moment, rule: Rule) -> Bool {
+  match call {
+    :add(observation) => time < observation.time
+    :advance(now) => rule is :time(periods) and time.micros() < periods.start_micros(now)
+  }
+}
+
 // Whether each bar covers a period and ends where the next starts, and the last ends at `end`.
 spec fn is_unbroken(bars: [Bar], periods: Periods, end: Moment) -> Bool {
   (every bar in bars { periods.has(bar) and bar.end <= end })

@@ -48,6 +48,23 @@ test "an observation behind the clock is only late if its bar is finished" {
   expect show(builder.open) == "60-120 6/6/6/6 x1"
 }
 
+test "a clock that ticks again within a period makes no observation late" {
+  var builder = Builder(minutes)
+  _ = builder.advance(at(70))
+  _ = builder.advance(at(100))
+  _ = builder.add(seen(65, 5, 1))
+  _ = builder.advance(at(119))
+  _ = builder.add(seen(65, 6, 1))
+  expect show(builder.open) == "60-120 5/6/5/6 x2"
+}
+
+test "a clock that's set back lets no late observation in" {
+  var builder = Builder(minutes)
+  _ = builder.add(seen(100, 5, 1))
+  _ = builder.advance(at(each(10, 70)))
+  expect builder.add(seen(99, 6, 1)) fails Problem.late(at(100))
+}
+
 test "the clock does nothing under the other rules" {
   var builder = Builder(each(Rule.count(9), Rule.volume(9), Rule.range(9)))
   _ = builder.add(seen(1, 5, 1))
