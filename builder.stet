@@ -17,6 +17,7 @@ pub type Builder {
 }
   claim if @open?.summary is some(seen) { @reached is some(time) and seen.last_time <= time }
   claim if @rule is :volume(target) { quantity_of(@open) < target }
+  claim if @rule is :range(limit) and @open?.summary is some(seen) { seen.high - seen.low <= limit }
   claim if @rule is :time(periods) and @open is some(bar) {
     periods.has(bar) and @reached is some(time) and bar.start <= time < bar.end
   }
@@ -27,8 +28,12 @@ pub fn Builder.new(rule: Rule) -> Builder { Builder { rule, open: none, reached:
 // order of time, though several may have the same time. One that's refused changes nothing.
 pub fn Builder.add(edit self, observation: Observation) -> Finished fails Problem {
   claim if (old self).is_late(observation) {
-    fails
-  } else if (old self).has_room(observation) {
+    fails :late(time) and time == old @reached
+  } else if not @rule.has_period_for(observation.time) {
+    fails :time_out_of_range
+  } else if not (old self).has_room(observation) {
+    fails :too_large
+  } else {
     succeeds
   }
 
@@ -59,6 +64,12 @@ pub fn Builder.add(edit self, observation: Observation) -> Finished fails Proble
 // a time bar stays open until a later observation arrives. If no bar has begun, the one that `now`
 // is in begins. It does nothing under the other rules, or if `now` is before the open bar's end.
 pub fn Builder.advance(edit self, now: Moment) -> Finished fails Problem {
+  claim if @rule.has_period_for(now) or (old @open is some(bar) and now < bar.end) {
+    succeeds
+  } else {
+    fails :time_out_of_range
+  }
+
   claim if fails { identical(self, old self) }
   claim if succeeds {
     result.quantity() + quantity_of(@open) == quantity_of(old @open)
@@ -86,13 +97,22 @@ pub spec fn Builder.is_late(self, observation: Observation) -> Bool {
   @reached is some(time) and observation.time < time
 }
 
-// Whether an observation is clear of the limits of an Int and of a Moment.
+// Whether the bar that an observation goes into can hold its quantity, and count it, in an Int.
 pub spec fn Builder.has_room(self, observation: Observation) -> Bool {
-  quantity_of(@open) + observation.quantity <= Int.max_value()
-    and (@open?.summary?.count else 0) < Int.max_value()
-    and if @rule is :time(periods) {
-      observation.time.micros().abs() + periods.length.micros() <= 1 << 59
-    }
+  bar = @open else return true
+  seen = bar.summary else return true
+  can_count = seen.count < Int.max_value()
+  can_join = can_count and seen.quantity + observation.quantity <= Int.max_value()
+  match @rule {
+    :time(_) => can_join or bar.end <= observation.time
+    :count(_) => can_join
+    :volume(_) => can_count
+    :range(limit) => can_join or not (seen.high - limit <= observation.value <= seen.low + limit)
+  }
+}
+
+spec fn Rule.has_period_for(self, time: Moment) -> Bool {
+  if self is :time(periods) { periods.can_cover(time) }
 }
 
 // What an observation leads to. The builder only changes once all of this has been worked out.

@@ -14,6 +14,7 @@ pub fn Periods.new(length: Length, origin: Moment = Moment.epoch()) -> Periods {
 
 // Returns the empty bar of the period that a time is in.
 fn Periods.bar_at(self, time: Moment) -> Bar fails Problem {
+  claim if @can_cover(time) { succeeds } else { fails :time_out_of_range }
   claim if succeeds {
     result.is_empty() and @has(result) and result.start <= time < result.end
   }
@@ -38,4 +39,10 @@ pub spec fn Periods.has_boundary(self, time: Moment) -> Bool {
 // When the period that a time is in starts. That may be too early for a Moment.
 pub spec fn Periods.start_micros(self, time: Moment) -> Int {
   @origin.micros() + (time - @origin).micros().floor_div(@length.micros()) * @length.micros()
+}
+
+// Whether the period that a time is in starts and ends within a Moment's range.
+pub spec fn Periods.can_cover(self, time: Moment) -> Bool {
+  start = @start_micros(time)
+  -(1 << 59) <= start and start + @length.micros() <= 1 << 59
 }
