@@ -52,7 +52,14 @@ pub fn Summary.average(self, rounding: Round = :half_even) -> Int? {
 
 // Returns the quantity-weighted average with its fraction, or none if the quantity is 0.
 pub fn Summary.float_average(self) -> F64? {
-  if @quantity == 0 { none } else { F64(@weighted_sum) / F64(@quantity) }
+  claim (result is none) == (@quantity == 0)
+  tested claim if result is some(average) { F64(@low) <= average <= F64(@high) }
+
+  if @quantity == 0 { return none }
+
+  // A sum beyond 2^53 is rounded before it's divided, which can put the answer outside the bar.
+  quotient = F64(@weighted_sum) / F64(@quantity)
+  quotient.clamp(F64(@low), F64(@high))
 }
 
 fn Summary.of_one(observation: Observation) -> Summary {

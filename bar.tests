@@ -26,6 +26,7 @@ test "the average is weighted by quantity" {
 
 test "a negative average is rounded as asked" {
   summary = seen(0, -10, 3).followed_by(seen(0, -20, 1))
+  expect summary.float_average() == -12.5
   expect summary.average() == -12
   expect summary.average(:floor) == -13
 }
@@ -41,6 +42,25 @@ test "the average is exact at the ends of an Int" {
   value = each(Int.min_value(), Int.max_value())
   summary = seen(0, value, Int.max_value() - 1).followed_by(seen(0, value, 1))
   expect summary.average() == value
+}
+
+test "the float average of one large trade is its price" {
+  price = 4_312_345_678_901 * each(1, -1)
+  expect seen(0, price, 70_000_003).float_average() == F64(price)
+}
+
+test "the float average is right to 15 digits, whatever its sign and size" (summary: Summary) {
+  average = summary.float_average() else return
+  whole = summary.weighted_sum / summary.quantity
+  fraction = F64(summary.weighted_sum % summary.quantity) / F64(summary.quantity)
+  expected = F64(whole) + fraction
+  expect (average - expected).abs() <= expected.abs() * 1e-15
+}
+
+test "the float average of a sum that's beyond an Int keeps its fraction" {
+  sign = each(1, -1)
+  summary = seen(0, 10 * sign, 3 << 60).followed_by(seen(0, 20 * sign, 1 << 60))
+  expect summary.float_average() == 12.5 * F64(sign)
 }
 
 test "a quantity or a count that doesn't fit is refused" {
