@@ -17,10 +17,12 @@
 ## Other rules
 - A time series begins with the period of its first observation or its first `advance`. There are no empty bars before that.
 - A time bar whose observations all have a quantity of 0 isn't empty.
+- Without an origin, periods are counted from the start of 1970 in UTC. So periods of 7 days start on Thursdays, and those of 7 minutes at other times each day.
 - Periods have a fixed length, so they don't follow calendar months or daylight saving.
 - A count, volume or range bar starts at its first observation and ends at its last.
 - An observation that's split is counted only in the bar where it begins, so the counts add up to the number of observations. A volume bar that holds only the excess has a count of 0.
 - An observation that exactly fills a volume bar leaves nothing in the next, and no bar is open until another arrives.
 - `advance` does nothing under the other rules, or with a time before the open bar's end. An observation from before the time that it was given can still join the open bar.
 - `average()` rounds a tie to the even number, unless it's given another rounding.
+- `float_average()` may be off in its last digit, but is never below the low or above the high, taken as floats.
 - Bars that are combined may have gaps between them. A coarser bar sums up just the bars that it was given, and `coarsen_by_time` leaves out a period that has none.

@@ -31,6 +31,29 @@ test "a negative average is rounded as asked" {
   expect summary.average(:floor) == -13
 }
 
+test "a tie is rounded to the even number, whichever side that's on" {
+  (lower, rounded) = each((12, 12), (13, 14), (-13, -12), (-14, -14), (0, 0), (-1, 0))
+  expect seen(0, lower, 1).followed_by(seen(0, lower + 1, 1)).average() == rounded
+}
+
+test "each rounding is passed on" {
+  // The averages are 1.25, 1.5, 2.5 and -1.75.
+  summaries = [(5, 3), (3, 1), (5, 1), (-7, 3)].map(
+    ((value, zeros)) => seen(0, value, 1).followed_by(seen(0, 0, zeros))
+  )
+  (rounding, expected) = each(
+    (Round.up, [2, 2, 3, -2]),
+    (Round.down, [1, 1, 2, -1]),
+    (Round.ceiling, [2, 2, 3, -1]),
+    (Round.floor, [1, 1, 2, -2]),
+    (Round.half_up, [1, 2, 3, -2]),
+    (Round.half_down, [1, 1, 2, -2]),
+    (Round.half_even, [1, 2, 2, -2]),
+  )
+
+  expect summaries.filter_map(summary => summary.average(rounding)) == expected
+}
+
 test "a value with no quantity moves the high but not the average" {
   bid = seen(0, 99, 0)
   expect bid.average() is none and bid.float_average() is none

@@ -7,7 +7,8 @@ pub type Length = Duration where it > 0s
 // Periods of one length that follow each other, before and after one that starts at `origin`.
 pub data Periods { length: Length, origin: Moment }
 
-// By default periods line up with the clock in UTC, so that hours start on the hour.
+// By default periods are counted from the start of 1970 in UTC, so hours start on the hour, and
+// weeks on Thursdays.
 pub fn Periods.new(length: Length, origin: Moment = Moment.epoch()) -> Periods {
   Periods { length, origin }
 }

@@ -4,7 +4,8 @@
 // it's given.
 
 import ./bars {
-  Bar, Builder, Finished, Observation, Periods, Positive, Rule, quantity_of, total_quantity,
+  Bar, Builder, Finished, Length, Observation, Periods, Positive, Rule, Summary, quantity_of,
+  total_quantity,
 }
 
 pub type Call = add(Observation) | advance(Moment)
@@ -120,6 +121,20 @@ spec fn overtakes(call: Call, time: Moment, rule: Rule) -> Bool {
     :add(observation) => time < observation.time
     :advance(now) => rule is :time(periods) and time.micros() < periods.start_micros(now)
   }
+}
+
+// Unless it's told otherwise, `average` rounds to the nearest whole number, and a tie to the even
+// one.
+pub proof fn ties_round_to_even(summary: Summary) {
+  claim if summary.average() is some(average) {
+    twice_the_error = 2 * (average * summary.quantity - summary.weighted_sum).abs()
+    twice_the_error < summary.quantity or (twice_the_error == summary.quantity and average % 2 == 0)
+  }
+}
+
+// Unless they're given an origin, periods of any length are counted from the start of 1970.
+pub proof fn periods_count_from_1970(length: Length, time: Moment) {
+  claim Periods(length).has_boundary(time) == (time.micros().floor_mod(length.micros()) == 0)
 }
 
 // Whether each bar covers a period and ends where the next starts, and the last ends at `end`.

@@ -26,6 +26,13 @@ test "periods line up with their origin, before it and before 1970" {
     == ["-105--45 1/1/1/1 x1", "open: -45-15 2/2/2/2 x1"]
 }
 
+test "periods that don't divide a day are counted from 1970, so weeks start on Thursdays" {
+  wednesday = seen(1_799_227_800, 5, 1)  // 09:30 UTC on 6 January 2027
+  (length, start) = each((7 * 24h, "2026-12-31T00:00:00.000Z"), (7m, "2027-01-06T09:25:00.000Z"))
+
+  expect build(:time(Periods(length)), [wednesday]).open.map(bar => "{bar.start}") == start
+}
+
 test "the clock finishes bars when no observation does" {
   var builder = Builder(minutes)
   _ = builder.add(seen(10, 5, 1))
