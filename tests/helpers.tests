@@ -1,4 +1,4 @@
-import bars { Bar, Builder, NonNegative, Observation, Rule, Series }
+import bars { Bar, Builder, NonNegative, Observation, Rule, Series, Summary }
 
 pub fn at(second: Int) -> Moment { Moment.from_seconds(second) }
 
@@ -43,4 +43,32 @@ pub fn observations_of(moves: [Move]) -> List<Observation> {
   }
 
   observations
+}
+
+// The part of an observation that's in one bar.
+pub data Piece { time: Moment, value: Int, quantity: Int, is_first: Bool = true }
+
+pub fn whole(observation: Observation) -> Piece {
+  Piece { time: observation.time, value: observation.value, quantity: observation.quantity }
+}
+
+pub fn summary_of(pieces: [Piece]) -> Summary? {
+  first = try pieces.first()
+  last = try pieces.last()
+  values = pieces.map(piece => piece.value)
+  Summary {
+    open: first.value,
+    high: try values.max(),
+    low: try values.min(),
+    close: last.value,
+    first_time: first.time,
+    last_time: last.time,
+    count: pieces.count(piece => piece.is_first),
+    quantity: pieces.sum(piece => piece.quantity),
+    weighted_sum: pieces.sum(piece => i128(piece.value) * piece.quantity),
+  }
+}
+
+pub fn bar_of(pieces: [Piece]) -> Bar? {
+  Bar { start: try pieces.first()?.time, end: try pieces.last()?.time, summary: summary_of(pieces) }
 }

@@ -1,35 +1,7 @@
 // Compares the builder with slow, plain versions of each rule, which see the whole series at once.
 
-import bars { Bar, Observation, Periods, Series, Summary }
-import ./helpers { Few, Move, Origin, at, build, observations_of }
-
-// The part of an observation that's in one bar.
-data Piece { time: Moment, value: Int, quantity: Int, is_first: Bool = true }
-
-fn whole(observation: Observation) -> Piece {
-  Piece { time: observation.time, value: observation.value, quantity: observation.quantity }
-}
-
-fn summary_of(pieces: [Piece]) -> Summary? {
-  first = try pieces.first()
-  last = try pieces.last()
-  values = pieces.map(piece => piece.value)
-  Summary {
-    open: first.value,
-    high: try values.max(),
-    low: try values.min(),
-    close: last.value,
-    first_time: first.time,
-    last_time: last.time,
-    count: pieces.count(piece => piece.is_first),
-    quantity: pieces.sum(piece => piece.quantity),
-    weighted_sum: pieces.sum(piece => piece.value * piece.quantity),
-  }
-}
-
-fn bar_of(pieces: [Piece]) -> Bar? {
-  Bar { start: try pieces.first()?.time, end: try pieces.last()?.time, summary: summary_of(pieces) }
-}
+import bars { Bar, Periods, Series }
+import ./helpers { Few, Move, Origin, Piece, at, bar_of, build, observations_of, summary_of, whole }
 
 // Each group is a bar, and the last is the open one.
 fn series_of(groups: [List<Piece>]) -> Series {
