@@ -4,9 +4,11 @@
 // it's given.
 
 import ./bars {
-  Bar, Builder, Finished, Length, Observation, Periods, Positive, Rule, Summary, quantity_of,
-  total_quantity,
+  Bar, Builder, Finished, Length, NonNegative, Observation, Periods, Positive, Rule, Summary,
+  quantity_of, total_quantity,
 }
+
+part laws/contents, laws/count_and_range
 
 pub type Call = add(Observation) | advance(Moment)
 

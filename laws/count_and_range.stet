@@ -1,0 +1,109 @@
+// What count and range bars hold, and where they end.
+
+part of proved
+
+// Each count or range bar sums up the next of the observations, as many as its `count` says, and
+// none is left over.
+pub fn observations_are_shared_out(rule: Rule, calls: [Call]) -> Outcome {
+  require rule is :count(_) | :range(_)
+
+  claim are_bars_of(result.finished, result.open, result.accepted)
+
+  var builder = Builder(rule), accepted = List<Observation>(), finished = List<Bar>()
+  for call in calls {
+    invariant builder.rule == rule
+    invariant are_bars_of(finished, builder.open, accepted)
+
+    spec before = builder.open
+    spec earlier = accepted
+    spec cut = accepted.size - count_of(before)
+    spec done = finished
+    var bars = make_call(edit builder, call, edit accepted) catch _ { continue }
+    if only_bar(edit bars) is some(bar) { finished.push(bar) }
+    prove accepted[..cut] == earlier[..cut]
+    prove if call is :add(observation) { accepted[cut..] == earlier[cut..] + [observation] }
+    prove accepted[..earlier.size] == earlier
+    prove finished[..done.size] == done
+    prove if finished.size == done.size { is_bar_of(builder.open, accepted[cut..]) }
+    prove if finished.size > done.size and rule is :count(_) {
+      is_bar_of(finished.last(), accepted[cut..])
+    }
+
+    prove if finished.size > done.size and rule is :count(_) {
+      are_bars_of(done, finished.last(), accepted)
+    }
+
+    prove if finished.size > done.size and rule is :range(_) {
+      is_bar_of(builder.open, accepted[earlier.size..])
+    }
+  }
+
+  Outcome { accepted, finished, open: builder.open }
+}
+
+// A finished count bar has exactly its target of observations, and the open one has fewer.
+pub fn count_bars_are_exact(target: Positive, calls: [Call]) -> Outcome {
+  claim every bar in result.finished { count_of(bar) == target }
+  claim count_of(result.open) < target
+
+  var builder = Builder(:count(target)), accepted = List<Observation>(), finished = List<Bar>()
+  for call in calls {
+    invariant builder.rule == :count(target)
+    invariant count_of(builder.open) < target
+
+    var bars = make_call(edit builder, call, edit accepted) catch _ { continue }
+    if only_bar(edit bars) is some(bar) { finished.push(bar) }
+  }
+
+  Outcome { accepted, finished, open: builder.open }
+}
+
+// No range bar is wider than the limit, and each ends only because the next value didn't fit.
+pub fn range_bars_are_full(limit: NonNegative, calls: [Call]) -> Outcome {
+  claim every bar in result.finished { is_within(bar, limit) }
+  claim is_within(result.open, limit)
+  claim each_is_broken(result.finished, result.open, limit)
+
+  var builder = Builder(:range(limit)), accepted = List<Observation>(), finished = List<Bar>()
+  for call in calls {
+    invariant builder.rule == :range(limit)
+    invariant each_is_broken(finished, builder.open, limit)
+
+    var bars = make_call(edit builder, call, edit accepted) catch _ { continue }
+    if only_bar(edit bars) is some(bar) { finished.push(bar) }
+  }
+
+  Outcome { accepted, finished, open: builder.open }
+}
+
+// Under these rules, no call finishes more than one bar.
+fn only_bar(edit bars: Finished) -> Bar? {
+  proved require bars.size() <= 1
+
+  bars.next()
+}
+
+// Whether the last bar is that of as many of the last observations as it counts, and so on back to
+// the first of each.
+spec fn are_bars_of(earlier: [Bar], last: Bar?, observations: [Observation]) -> Bool {
+  cut = observations.size - count_of(last)
+  if cut < 0 or not is_bar_of(last, observations[cut..]) { return false }
+  if earlier.is_empty() { return cut == 0 }
+  are_bars_of(earlier[..earlier.size - 1], earlier.last(), observations[..cut])
+}
+
+spec fn is_within(bar: Bar?, limit: Int) -> Bool {
+  if bar?.summary is some(seen) { seen.high - seen.low <= limit }
+}
+
+spec fn each_is_broken(finished: [Bar], open: Bar?, limit: Int) -> Bool {
+  (every at in 1..finished.size { is_broken_by(finished[at - 1], finished[at], limit) })
+    and if finished.last() is some(last) { is_broken_by(last, open, limit) }
+}
+
+// Whether the next bar opens too far from this one's high or low to have been part of it.
+spec fn is_broken_by(bar: Bar, next: Bar?, limit: Int) -> Bool {
+  bar.summary is some(seen)
+    and next?.summary is some(later)
+    and (later.open - seen.low > limit or seen.high - later.open > limit)
+}
