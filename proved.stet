@@ -8,7 +8,7 @@ import ./bars {
   quantity_of, total_quantity,
 }
 
-part laws/contents, laws/count_and_range
+part laws/contents, laws/count_and_range, laws/time
 
 pub type Call = add(Observation) | advance(Moment)
 

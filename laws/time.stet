@@ -1,0 +1,71 @@
+// What time bars hold.
+
+part of proved
+
+// Each time bar sums up and counts the observations in its period.
+pub fn time_bars_sum_up_their_periods(periods: Periods, calls: [Call]) -> Outcome {
+  claim every bar in result.finished { sums_up_period(bar, result.accepted) }
+  claim if result.open is some(open) { sums_up_period(open, result.accepted) }
+
+  var builder = Builder(:time(periods)), accepted = List<Observation>(), finished = List<Bar>()
+  for call in calls {
+    invariant builder.rule == :time(periods)
+    invariant if builder.open is none { accepted.is_empty() and finished.is_empty() }
+    invariant if builder.open is some(open) {
+      every bar in finished { bar.end <= open.start }
+    }
+
+    invariant if builder.open is some(open) {
+      every each in accepted { each.time < open.end }
+    }
+
+    invariant if builder.open is some(open) { sums_up_period(open, accepted) }
+    invariant every bar in finished { sums_up_period(bar, accepted) }
+
+    spec before = builder.open
+    spec earlier = accepted
+    var bars = make_call(edit builder, call, edit accepted) catch _ { continue }
+    prove every bar in finished { inside(bar, accepted) == inside(bar, earlier) }
+    prove if builder.open is some(open) and before?.start != open.start {
+      inside(open, earlier).is_empty()
+    }
+
+    prove if builder.open is some(open) and before is some(bar) and bar.start == open.start {
+      inside(open, earlier) == inside(bar, earlier)
+    }
+
+    prove if builder.open is some(open) and call is :add(observation) {
+      inside(open, accepted) == inside(open, earlier) + [observation]
+    }
+
+    prove if builder.open is some(open) { sums_up_period(open, accepted) }
+    first = bars.next() else continue
+    prove inside(first, accepted) == inside(first, earlier)
+    finished.push(first)
+    while bars.next() is some(bar) {
+      invariant finished.last() is some(last)
+        and builder.open is some(open)
+        and bars.is_gap(periods, last.end, open.start)
+        and first.end <= last.end
+      invariant if builder.open is some(open) {
+        every done in finished { done.end <= open.start }
+      }
+
+      invariant every done in finished { sums_up_period(done, accepted) }
+
+      prove inside(bar, accepted).is_empty()
+      finished.push(bar)
+    }
+  }
+
+  Outcome { accepted, finished, open: builder.open }
+}
+
+spec fn sums_up_period(bar: Bar, observations: [Observation]) -> Bool {
+  sums_up(bar.summary, inside(bar, observations))
+    and count_of(bar) == inside(bar, observations).size
+}
+
+spec fn inside(bar: Bar, observations: [Observation]) -> [Observation] {
+  observations.filter(each => is_in(each, bar))
+}
