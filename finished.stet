@@ -69,6 +69,11 @@ pub spec fn Finished.each_holds(self, target: Int) -> Bool {
     }
 }
 
+// The bar that all those left are copies of, if they're a run of that kind.
+pub spec fn Finished.repeated(self) -> Bar? {
+  if @first is none and @rest is :copies(bar, _) { bar } else { none }
+}
+
 // Whether the bars that are left are just the empty ones of the periods from `start` to `end`.
 pub spec fn Finished.is_gap(self, periods: Periods, start: Moment, end: Moment) -> Bool {
   @first is none

@@ -8,7 +8,7 @@ import ./bars {
   quantity_of, total_quantity,
 }
 
-part laws/contents, laws/count_and_range, laws/time
+part laws/contents, laws/count_and_range, laws/time, laws/volume
 
 pub type Call = add(Observation) | advance(Moment)
 
