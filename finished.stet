@@ -88,3 +88,5 @@ pub spec fn Finished.is_gap(self, periods: Periods, start: Moment, end: Moment) 
 pub spec fn quantity_of(bar: Bar?) -> Int {
   if bar is some(held) { held.quantity() } else { 0 }
 }
+
+pub spec fn count_of(bar: Bar?) -> Int { bar?.summary?.count else 0 }

@@ -5,7 +5,7 @@
 
 import ./bars {
   Bar, Builder, Finished, Length, NonNegative, Observation, Periods, Positive, Rule, Summary,
-  quantity_of, total_quantity,
+  count_of, quantity_of, total_quantity,
 }
 
 part laws/contents, laws/count_and_range, laws/time, laws/volume

@@ -26,5 +26,3 @@ spec fn is_bar_of(bar: Bar?, observations: [Observation]) -> Bool {
     and bar?.start == observations.first()?.time
     and bar?.end == observations.last()?.time
 }
-
-spec fn count_of(bar: Bar?) -> Int { bar?.summary?.count else 0 }
