@@ -14,6 +14,8 @@ pub fn combine(bars: [Bar]) -> Bar? fails Problem {
     whole.is_empty() == bars.all(bar => bar.is_empty())
   }
 
+  claim if succeeds { spans(result, bars) }
+
   // The high and the low are those of some finer bar, and no finer bar goes beyond them.
   claim if succeeds and result?.summary is some(seen) {
     (any bar in bars { bar.summary?.high == seen.high })
@@ -27,6 +29,7 @@ pub fn combine(bars: [Bar]) -> Bar? fails Problem {
   for at, bar in bars {
     invariant whole?.end == bars[..at].last()?.end
     invariant are_in_order(bars[..at])
+    invariant spans(whole, bars[..at])
     invariant count_of(whole) == total_count(bars[..at])
     invariant quantity_of(whole) == total_quantity(bars[..at])
 
@@ -42,6 +45,10 @@ pub fn coarsen(bars: [Bar], factor: Positive) -> Series fails Problem {
   claim if not are_in_order(bars) { fails :late(_) } else if fit_in_one(bars) { succeeds }
   claim if succeeds { result.quantity() == total_quantity(bars) }
   claim if succeeds { result.finished.size == bars.size / factor }
+  claim if succeeds {
+    (every at, whole in result.finished { spans(whole, bars[at * factor..(at + 1) * factor]) })
+      and spans(result.open, bars[result.finished.size * factor..])
+  }
 
   check_order(bars)
   var finished = List<Bar>(), open: Bar? = none
@@ -49,9 +56,16 @@ pub fn coarsen(bars: [Bar], factor: Positive) -> Series fails Problem {
     invariant if open is some(whole) { at > 0 and whole.end == bars[at - 1].end }
     invariant count_of(open) <= total_count(bars[..at])
     invariant total_quantity(finished) + quantity_of(open) == total_quantity(bars[..at])
+    invariant finished.size == at / factor
+    invariant every i, whole in finished { spans(whole, bars[i * factor..(i + 1) * factor]) }
+    invariant spans(open, bars[finished.size * factor..at])
 
     proof a_prefix_fits(bars, at + 1)
     whole = joined(open, bar)
+    spec from = finished.size * factor
+    prove bars[from..at + 1] == bars[from..at] + [bar]
+    prove spans(whole, bars[from..at + 1])
+    prove ((at + 1) % factor == 0) == (at + 1 == from + factor)
     if (at + 1) % factor == 0 {
       finished.push(whole)
       open = none
@@ -80,6 +94,24 @@ pub fn coarsen_by_time(bars: [Bar], periods: Periods) -> Series fails Problem {
     every bar in result.finished { periods.has(bar) }
   }
 
+  // Each period that a finer bar starts in has one coarser bar, made of just those bars.
+  claim if succeeds {
+    (every at in 1..result.finished.size {
+      result.finished[at - 1].end <= result.finished[at].start
+    })
+      and (every whole in result.finished { gathers(whole, bars) })
+      and (if result.open is some(whole) {
+        periods.has(whole)
+          and gathers(whole, bars)
+          and every done in result.finished { done.end <= whole.start }
+      })
+      and every bar in bars { result.has_bar_at(bar.start) }
+  }
+
+  claim if succeeds {
+    (result.open is not none) == stop_within_a_period(bars, periods)
+  }
+
   check_order(bars)
   var finished = List<Bar>(), open: Bar? = none
   for at, bar in bars {
@@ -93,6 +125,19 @@ pub fn coarsen_by_time(bars: [Bar], periods: Periods) -> Series fails Problem {
 
     invariant count_of(open) <= total_count(bars[..at])
     invariant every done in bars[..at] { is_in_one_period(done, periods) }
+    invariant are_in_order(finished)
+    invariant every done in finished {
+      at > 0 and periods.has(done) and done.end <= bars[at - 1].end
+    }
+
+    invariant if open is some(whole) {
+      every done in finished { done.end <= whole.start }
+    }
+
+    invariant every done in finished { gathers(done, bars[..at]) }
+    invariant if open is some(whole) { gathers(whole, bars[..at]) }
+    invariant every done in bars[..at] { Series { finished, open }.has_bar_at(done.start) }
+    invariant (open is not none) == stop_within_a_period(bars[..at], periods)
 
     proof a_prefix_fits(bars, at + 1)
     if open is some(whole) and whole.end <= bar.start {
@@ -101,6 +146,24 @@ pub fn coarsen_by_time(bars: [Bar], periods: Periods) -> Series fails Problem {
     }
 
     whole = absorbed(open else periods.bar_at(bar.start), bar)
+    prove bars[..at + 1] == bars[..at] + [bar]
+    prove every done in finished { done.end <= whole.start }
+    prove if open is none {
+      every done in bars[..at] { done.start < whole.start }
+    }
+
+    prove if open is none { starting_in(whole, bars[..at]).is_empty() }
+    prove if open is some(before) {
+      starting_in(whole, bars[..at]) == starting_in(before, bars[..at])
+    }
+
+    prove starting_in(whole, bars[..at + 1]) == starting_in(whole, bars[..at]) + [bar]
+    prove gathers(whole, bars[..at + 1])
+    prove every done in finished {
+      starting_in(done, bars[..at + 1]) == starting_in(done, bars[..at])
+    }
+
+    prove every done in finished { gathers(done, bars[..at + 1]) }
     if bar.end == whole.end {
       finished.push(whole)
       open = none
@@ -139,33 +202,4 @@ fn summary_of_both(earlier: Bar, later: Bar) -> Summary? fails Problem {
   require is_in_order(earlier.summary, later.start)
 
   if later.summary is some(seen) { extended(earlier.summary, seen) } else { earlier.summary }
-}
-
-pub spec fn total_quantity(bars: [Bar]) -> Int { bars.sum(bar => bar.quantity()) }
-
-pub spec fn Series.quantity(self) -> Int { total_quantity(@finished) + quantity_of(@open) }
-
-pub spec fn total_count(bars: [Bar]) -> Int { bars.sum(bar => count_of(bar)) }
-
-pub spec fn are_in_order(bars: [Bar]) -> Bool {
-  every at in 1..bars.size { bars[at - 1].end <= bars[at].start }
-}
-
-pub spec fn fit_in_one(bars: [Bar]) -> Bool {
-  total_quantity(bars) <= Int.max_value() and total_count(bars) <= Int.max_value()
-}
-
-// Whether a bar and its observations are all in the period that it starts in, and that period is
-// within a Moment's range.
-pub spec fn is_in_one_period(bar: Bar, periods: Periods) -> Bool {
-  end = periods.start_micros(bar.start) + periods.length.micros()
-  periods.can_cover(bar.start)
-    and bar.end.micros() <= end
-    and if bar.summary is some(seen) { seen.last_time.micros() < end }
-}
-
-proof fn a_prefix_fits(bars: [Bar], size: Int) {
-  require 0 <= size <= bars.size
-
-  claim if fit_in_one(bars) { fit_in_one(bars[..size]) }
 }

@@ -1,0 +1,86 @@
+// The terms that combine.stet's claims are written in. None of this is built.
+
+part of bars
+
+pub spec fn total_quantity(bars: [Bar]) -> Int { bars.sum(bar => bar.quantity()) }
+
+pub spec fn Series.quantity(self) -> Int { total_quantity(@finished) + quantity_of(@open) }
+
+pub spec fn total_count(bars: [Bar]) -> Int { bars.sum(bar => count_of(bar)) }
+
+pub spec fn are_in_order(bars: [Bar]) -> Bool {
+  every at in 1..bars.size { bars[at - 1].end <= bars[at].start }
+}
+
+pub spec fn fit_in_one(bars: [Bar]) -> Bool {
+  total_quantity(bars) <= Int.max_value() and total_count(bars) <= Int.max_value()
+}
+
+// Whether a bar and its observations are all in the period that it starts in, and that period is
+// within a Moment's range.
+pub spec fn is_in_one_period(bar: Bar, periods: Periods) -> Bool {
+  end = periods.start_micros(bar.start) + periods.length.micros()
+  periods.can_cover(bar.start)
+    and bar.end.micros() <= end
+    and if bar.summary is some(seen) { seen.last_time.micros() < end }
+}
+
+// Whether the last of these bars ends before its period does.
+pub spec fn stop_within_a_period(bars: [Bar], periods: Periods) -> Bool {
+  bars.last() is some(last)
+    and last.end.micros() < periods.start_micros(last.start) + periods.length.micros()
+}
+
+proof fn a_prefix_fits(bars: [Bar], size: Int) {
+  require 0 <= size <= bars.size
+
+  claim if fit_in_one(bars) { fit_in_one(bars[..size]) }
+}
+
+// Whether a bar runs from the start of these to their end, and sums them up. There's no bar just if
+// there are none.
+pub spec fn spans(whole: Bar?, bars: [Bar]) -> Bool {
+  whole?.start == bars.first()?.start
+    and whole?.end == bars.last()?.end
+    and merges(whole?.summary, summaries(bars))
+}
+
+// Whether a time bar sums up the bars that start in its period, and there are some.
+pub spec fn gathers(whole: Bar, bars: [Bar]) -> Bool {
+  finer = starting_in(whole, bars)
+  not finer.is_empty() and merges(whole.summary, summaries(finer))
+}
+
+pub spec fn starting_in(whole: Bar, bars: [Bar]) -> [Bar] {
+  bars.filter(bar => whole.start <= bar.start < whole.end)
+}
+
+pub spec fn Series.has_bar_at(self, time: Moment) -> Bool {
+  (@open is some(bar) and bar.start <= time < bar.end)
+    or any bar in @finished { bar.start <= time < bar.end }
+}
+
+// Whether a summary opens as the first of these does, closes as the last does, and has their
+// extremes and their totals. There's no summary just if there are none.
+pub spec fn merges(summary: Summary?, parts: [Summary]) -> Bool {
+  seen = summary else return parts.is_empty()
+  first = parts.first() else return false
+  last = parts.last() else return false
+  seen.open == first.open
+    and seen.first_time == first.first_time
+    and seen.close == last.close
+    and seen.last_time == last.last_time
+    and (every each in parts { seen.low <= each.low and each.high <= seen.high })
+    and (any each in parts { each.high == seen.high })
+    and (any each in parts { each.low == seen.low })
+    and seen.count == parts.sum(each => each.count)
+    and seen.quantity == parts.sum(each => each.quantity)
+    and seen.weighted_sum == parts.sum(each => each.weighted_sum)
+}
+
+// The summaries of those bars that aren't empty.
+pub spec fn summaries(bars: [Bar]) -> [Summary] {
+  last = bars.last() else return []
+  earlier = summaries(bars[..bars.size - 1])
+  if last.summary is some(seen) { earlier + [seen] } else { earlier }
+}
