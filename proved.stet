@@ -5,10 +5,10 @@
 
 import ./bars {
   Bar, Builder, Finished, Length, NonNegative, Observation, Periods, Positive, Rule, Summary,
-  count_of, quantity_of, total_quantity,
+  count_of, merges, quantity_of, summaries, total_quantity,
 }
 
-part laws/contents, laws/count_and_range, laws/time, laws/volume
+part laws/combining, laws/contents, laws/count_and_range, laws/time, laws/volume
 
 pub type Call = add(Observation) | advance(Moment)
 
