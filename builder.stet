@@ -27,6 +27,7 @@ pub fn Builder.new(rule: Rule) -> Builder { Builder { rule, open: none, reached:
 // Adds an observation, and returns the bars that it finished. Observations have to come in
 // order of time, though several may have the same time. One that's refused changes nothing.
 pub fn Builder.add(edit self, observation: Observation) -> Finished fails Problem {
+  claim never allocates
   claim if (old self).is_late(observation) {
     fails :late(time) and time == old @reached
   } else if not @rule.has_period_for(observation.time) {
@@ -64,6 +65,7 @@ pub fn Builder.add(edit self, observation: Observation) -> Finished fails Proble
 // a time bar stays open until a later observation arrives. If no bar has begun, the one that `now`
 // is in begins. It does nothing under the other rules, or if `now` is before the open bar's end.
 pub fn Builder.advance(edit self, now: Moment) -> Finished fails Problem {
+  claim never allocates
   claim if @rule.has_period_for(now) or (old @open is some(bar) and now < bar.end) {
     succeeds
   } else {

@@ -1,7 +1,8 @@
-// Laws about a whole series. This file is only here for its proofs, and users can't import it.
+// The package's laws, which go on in laws/. They're only here for their proofs, and users can't
+// import them.
 //
-// Each function makes any calls in any order, carries on after a refusal, and reads every bar that
-// it's given.
+// Each law about a whole series makes any calls in any order, carries on after a refusal, and reads
+// every bar that it needs.
 
 import ./bars {
   Bar, Builder, Finished, Length, NonNegative, Observation, Periods, Positive, Rule, Summary,
@@ -137,6 +138,20 @@ pub proof fn ties_round_to_even(summary: Summary) {
 // Unless they're given an origin, periods of any length are counted from the start of 1970.
 pub proof fn periods_count_from_1970(length: Length, time: Moment) {
   claim Periods(length).has_boundary(time) == (time.micros().floor_mod(length.micros()) == 0)
+}
+
+// No bar contradicts itself, even if a user built it, so `combine` can take bars from anywhere.
+pub proof fn no_bar_contradicts_itself(bar: Bar) {
+  claim bar.start <= bar.end
+  claim if bar.summary is some(seen) {
+    bar.start <= seen.first_time <= seen.last_time <= bar.end
+      and seen.low <= min(seen.open, seen.close)
+      and max(seen.open, seen.close) <= seen.high
+      and seen.low * seen.quantity <= seen.weighted_sum <= seen.high * seen.quantity
+  }
+
+  claim bar.is_empty() == (bar.summary is none)
+  claim bar.quantity() == (bar.summary?.quantity else 0)
 }
 
 // Whether each bar covers a period and ends where the next starts, and the last ends at `end`.
