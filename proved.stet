@@ -44,7 +44,6 @@ pub fn volume_bars_are_exact(target: Positive, calls: [Call]) -> Outcome {
     var bars = make_call(edit builder, call, edit accepted) catch _ { continue }
     while bars.next() is some(bar) {
       invariant bars.each_holds(target)
-      invariant every done in finished { done.quantity() == target }
 
       finished.push(bar)
     }

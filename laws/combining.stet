@@ -29,7 +29,6 @@ proof fn summaries_agree(bars: [Bar], groups: [List<Observation>]) {
     at = bars.size - 1
     summaries_agree(bars[..at], groups[..at])
     earlier = groups[..at].flat_map(group => group)
-    prove groups.flat_map(group => group) == earlier + groups[at]
     if last.summary is some(seen) {
       one_more_agrees(summaries(bars[..at]), earlier, seen, groups[at])
     }

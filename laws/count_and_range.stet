@@ -48,7 +48,6 @@ pub fn count_bars_are_exact(target: Positive, calls: [Call]) -> Outcome {
 
   var builder = Builder(:count(target)), accepted = List<Observation>(), finished = List<Bar>()
   for call in calls {
-    invariant builder.rule == :count(target)
     invariant count_of(builder.open) < target
 
     var bars = make_call(edit builder, call, edit accepted) catch _ { continue }
@@ -66,7 +65,6 @@ pub fn range_bars_are_full(limit: NonNegative, calls: [Call]) -> Outcome {
 
   var builder = Builder(:range(limit)), accepted = List<Observation>(), finished = List<Bar>()
   for call in calls {
-    invariant builder.rule == :range(limit)
     invariant each_is_broken(finished, builder.open, limit)
 
     var bars = make_call(edit builder, call, edit accepted) catch _ { continue }

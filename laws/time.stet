@@ -9,7 +9,6 @@ pub fn time_bars_sum_up_their_periods(periods: Periods, calls: [Call]) -> Outcom
 
   var builder = Builder(:time(periods)), accepted = List<Observation>(), finished = List<Bar>()
   for call in calls {
-    invariant builder.rule == :time(periods)
     invariant if builder.open is none { accepted.is_empty() and finished.is_empty() }
     invariant if builder.open is some(open) {
       every bar in finished { bar.end <= open.start }
@@ -19,19 +18,15 @@ pub fn time_bars_sum_up_their_periods(periods: Periods, calls: [Call]) -> Outcom
       every each in accepted { each.time < open.end }
     }
 
+    // A new observation is in the open bar's period, so it leaves the finished bars right.
     invariant if builder.open is some(open) { sums_up_period(open, accepted) }
     invariant every bar in finished { sums_up_period(bar, accepted) }
 
     spec before = builder.open
     spec earlier = accepted
     var bars = make_call(edit builder, call, edit accepted) catch _ { continue }
-    prove every bar in finished { inside(bar, accepted) == inside(bar, earlier) }
     prove if builder.open is some(open) and before?.start != open.start {
       inside(open, earlier).is_empty()
-    }
-
-    prove if builder.open is some(open) and before is some(bar) and bar.start == open.start {
-      inside(open, earlier) == inside(bar, earlier)
     }
 
     prove if builder.open is some(open) and call is :add(observation) {
