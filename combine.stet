@@ -94,20 +94,7 @@ pub fn coarsen_by_time(bars: [Bar], periods: Periods) -> Series fails Problem {
     every bar in result.finished { periods.has(bar) }
   }
 
-  // Each period that a finer bar starts in has one coarser bar, made of just those bars.
-  claim if succeeds {
-    (every at in 1..result.finished.size {
-      result.finished[at - 1].end <= result.finished[at].start
-    })
-      and (every whole in result.finished { gathers(whole, bars) })
-      and (if result.open is some(whole) {
-        periods.has(whole)
-          and gathers(whole, bars)
-          and every done in result.finished { done.end <= whole.start }
-      })
-      and every bar in bars { result.has_bar_at(bar.start) }
-  }
-
+  claim if succeeds { result.groups(bars, periods) }
   claim if succeeds {
     (result.open is not none) == stop_within_a_period(bars, periods)
   }
@@ -125,18 +112,8 @@ pub fn coarsen_by_time(bars: [Bar], periods: Periods) -> Series fails Problem {
 
     invariant count_of(open) <= total_count(bars[..at])
     invariant every done in bars[..at] { is_in_one_period(done, periods) }
-    invariant are_in_order(finished)
-    invariant every done in finished {
-      at > 0 and periods.has(done) and done.end <= bars[at - 1].end
-    }
-
-    invariant if open is some(whole) {
-      every done in finished { done.end <= whole.start }
-    }
-
-    invariant every done in finished { gathers(done, bars[..at]) }
-    invariant if open is some(whole) { gathers(whole, bars[..at]) }
-    invariant every done in bars[..at] { Series { finished, open }.has_bar_at(done.start) }
+    invariant every done in finished { at > 0 and done.end <= bars[at - 1].end }
+    invariant Series { finished, open }.groups(bars[..at], periods)
     invariant (open is not none) == stop_within_a_period(bars[..at], periods)
 
     proof a_prefix_fits(bars, at + 1)
@@ -146,24 +123,7 @@ pub fn coarsen_by_time(bars: [Bar], periods: Periods) -> Series fails Problem {
     }
 
     whole = absorbed(open else periods.bar_at(bar.start), bar)
-    prove bars[..at + 1] == bars[..at] + [bar]
-    prove every done in finished { done.end <= whole.start }
-    prove if open is none {
-      every done in bars[..at] { done.start < whole.start }
-    }
-
-    prove if open is none { starting_in(whole, bars[..at]).is_empty() }
-    prove if open is some(before) {
-      starting_in(whole, bars[..at]) == starting_in(before, bars[..at])
-    }
-
-    prove starting_in(whole, bars[..at + 1]) == starting_in(whole, bars[..at]) + [bar]
-    prove gathers(whole, bars[..at + 1])
-    prove every done in finished {
-      starting_in(done, bars[..at + 1]) == starting_in(done, bars[..at])
-    }
-
-    prove every done in finished { gathers(done, bars[..at + 1]) }
+    proof one_more_is_gathered(finished, open, whole, bars, at)
     if bar.end == whole.end {
       finished.push(whole)
       open = none

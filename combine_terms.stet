@@ -1,4 +1,4 @@
-// The terms that combine.stet's claims are written in. None of this is built.
+// The terms that combine.stet's claims are written in, and its lemmas. None of this is built.
 
 part of bars
 
@@ -31,18 +31,25 @@ pub spec fn stop_within_a_period(bars: [Bar], periods: Periods) -> Bool {
     and last.end.micros() < periods.start_micros(last.start) + periods.length.micros()
 }
 
-proof fn a_prefix_fits(bars: [Bar], size: Int) {
-  require 0 <= size <= bars.size
-
-  claim if fit_in_one(bars) { fit_in_one(bars[..size]) }
-}
-
 // Whether a bar runs from the start of these to their end, and sums them up. There's no bar just if
 // there are none.
 pub spec fn spans(whole: Bar?, bars: [Bar]) -> Bool {
   whole?.start == bars.first()?.start
     and whole?.end == bars.last()?.end
     and merges(whole?.summary, summaries(bars))
+}
+
+// Whether each period that one of these bars starts in has one bar in the series, in order, which
+// is made of just those bars.
+pub spec fn Series.groups(self, bars: [Bar], periods: Periods) -> Bool {
+  are_in_order(@finished)
+    and (every whole in @finished { periods.has(whole) and gathers(whole, bars) })
+    and (every bar in bars { @has_bar_at(bar.start) })
+    and if @open is some(whole) {
+      periods.has(whole)
+        and gathers(whole, bars)
+        and every done in @finished { done.end <= whole.start }
+    }
 }
 
 // Whether a time bar sums up the bars that start in its period, and there are some.
@@ -83,4 +90,41 @@ pub spec fn summaries(bars: [Bar]) -> [Summary] {
   last = bars.last() else return []
   earlier = summaries(bars[..bars.size - 1])
   if last.summary is some(seen) { earlier + [seen] } else { earlier }
+}
+
+proof fn a_prefix_fits(bars: [Bar], size: Int) {
+  require 0 <= size <= bars.size
+
+  claim if fit_in_one(bars) { fit_in_one(bars[..size]) }
+}
+
+// The next finer bar turns the open bar, if there's one, into `whole`, and belongs to no other.
+proof fn one_more_is_gathered(finished: [Bar], open: Bar?, whole: Bar, bars: [Bar], at: Int) {
+  require 0 <= at < bars.size, whole.start <= bars[at].start < whole.end
+  require every done in finished { done.end <= whole.start and gathers(done, bars[..at]) }
+  require if open is some(before) {
+    before.start == whole.start and before.end == whole.end and gathers(before, bars[..at])
+  } else {
+    every done in bars[..at] { done.start < whole.start }
+  }
+
+  require if open?.summary is some(earlier) and bars[at].summary is some(later) {
+    merges(whole.summary, [earlier, later])
+  } else {
+    whole.summary == (open?.summary else bars[at].summary)
+  }
+
+  claim gathers(whole, bars[..at + 1])
+  claim every done in finished { gathers(done, bars[..at + 1]) }
+
+  prove bars[..at + 1] == bars[..at] + [bars[at]]
+  prove if open is none { starting_in(whole, bars[..at]).is_empty() }
+  prove if open is some(before) {
+    starting_in(whole, bars[..at]) == starting_in(before, bars[..at])
+  }
+
+  prove starting_in(whole, bars[..at + 1]) == starting_in(whole, bars[..at]) + [bars[at]]
+  prove every done in finished {
+    starting_in(done, bars[..at + 1]) == starting_in(done, bars[..at])
+  }
 }
