@@ -42,6 +42,14 @@ test "bars whose total doesn't fit are refused" {
   expect coarsen_by_time(large, Periods(1m)) fails :too_large
 }
 
+test "only each coarser bar's total has to fit, and not the whole series'" {
+  most = Int.max_value()
+  large = build(:count(1), [seen(0, 1, most), seen(1, 2, 0), seen(60, 3, most)]).finished
+  expect shown(coarsen(large, 2)) == ["0-1 1/2/1/2 x{most}", "open: 60-60 3/3/3/3 x{most}"]
+  expect shown(coarsen_by_time(large, Periods(1m)))
+    == ["0-60 1/2/1/2 x{most}", "open: 60-120 3/3/3/3 x{most}"]
+}
+
 test "coarsening gives the bars that a larger target would have" (
   moves: List<Move>,
   target: Few,
