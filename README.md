@@ -29,7 +29,7 @@ demo/main.stet is a longer program, which makes each kind of bar.
 ## What ends a bar
 | Rule | A bar ends |
 |-|-|
-| `:time(Periods(5m))` | With its period, once a later time is seen. It covers its start but not its end. A period with no observations has an empty bar. Periods line up with the clock in UTC, or with a time of yours, as in `Periods(24h, origin)`. |
+| `:time(Periods(5m))` | With its period, once a later time is seen. It covers its start but not its end. A period with no observations has an empty bar. Periods are counted from the start of 1970 in UTC, or from a time of yours, as in `Periods(24h, origin)`. |
 | `:count(50)` | With its 50th observation. |
 | `:volume(1000)` | As soon as it holds a quantity of 1000. The rest of that observation goes into the bars that follow. |
 | `:range(20)` | When a value would put its high and low more than 20 apart. That value starts the next bar. |
@@ -52,27 +52,47 @@ A call that's refused fails with a `Problem`:
 
 | Problem | Why |
 |-|-|
-| `:late(time)` | An observation is earlier than the one before it or belongs to a finished time bar, or a bar starts before the one before it ends. Equal times are fine. |
+| `:late(time)` | An observation is earlier than the one before it or than the start of the open time bar, or a bar starts before the one before it ends. Equal times are fine. |
 | `:too_large` | One bar's quantity or count wouldn't fit in an Int. |
 | `:time_out_of_range` | A period would start or end beyond a Moment's range, some 18,000 years from 1970. |
 | `:crosses(time)` | A bar that was given to `coarsen_by_time` is in two of its periods. |
 
 ## What's proved
-For any sequence of calls to a builder (proved.stet):
+For any sequence of calls to a builder, including refused ones (proved.stet and laws/):
 - The quantities in all bars, including the open one, equal the quantity of the observations that were accepted.
-- A finished volume bar holds exactly its target, and the open one holds less.
-- Time bars cover one period each, with no gap or overlap, and every accepted observation's time is in one of them.
-- A time bar is empty exactly when nothing was observed in its period. Otherwise its high and low are the highest and lowest values that were.
+- A bar's open, high, low and close are the first, highest, lowest and last values that went into it. Its times, count, quantity and weighted sum are those of the same observations.
+- Time bars cover one period each, with no gap or overlap. Every accepted observation goes into the one that covers its time, and a bar is empty exactly when nothing was observed in its period.
+- Count bars take the observations in order. A finished one has exactly its target, and the open one has fewer.
+- Volume bars take the units of quantity in order, each at the value that it was observed with. A finished one holds exactly its target, and the open one holds less.
+- Range bars take the observations in order. None is wider than the limit, and each ends only because the next value didn't fit.
+- An observation is refused as late exactly when a later one was accepted, or `advance` has moved on to a later period.
 
-For each call:
-- A late observation is refused. Any other is accepted, unless it comes up against the limits of an Int or a Moment. A refusal leaves the builder as it was.
-- When bars are combined or coarsened, their total quantity is kept. The result of `combine` is empty only if they all were, and otherwise has their highest high and lowest low.
-- `average()` is between the low and the high, and less than 1 from `weighted_sum / quantity`.
+For each call to a builder (builder.stet):
+- An observation that isn't late is refused only if its bar's quantity or count wouldn't fit in an Int, or its period wouldn't fit in a Moment's range. `advance` is refused only for the second reason.
+- A refusal leaves the builder as it was. So does an `advance` to a time before the open bar's end.
+- `add` and `advance` never allocate.
+
+For combining (combine.stet and laws/combining.stet):
+- `combine` merges all the bars, `coarsen` each group of them, and `coarsen_by_time` those that start in each period. Their total quantity is kept.
+- A merged bar is empty exactly when its bars all were. Otherwise it has the open, high, low, close, quantity and weighted sum of all the observations behind them, and the sum of their counts.
+- Bars that are out of order are refused, and `coarsen_by_time` also refuses one that isn't within one period in a Moment's range. Any others are accepted, if their total quantity and count fit in an Int.
+
+And:
+- `average()` is the whole number nearest to `weighted_sum / quantity`, or the even one in a tie. With any rounding it's less than 1 away, and between the low and the high. It and `float_average()` are none exactly when the quantity is 0.
+- Periods that have no origin are counted from the start of 1970.
 - Nothing in the package panics or overflows.
 
-## What's only tested
-- A bar's open, close, times, count and weighted sum, the quantity of each single time bar, the high and low of the other kinds, and where count and range bars end. These are compared with plain models, on generated series.
-- That coarsening time, count or volume bars gives the bars that the coarser rule would have made, and which bars it refuses.
-- That `advance` finishes the same bars as later observations would have, and how averages are rounded.
+The proofs about a series read its bars with `next()`. Reading them with `for` or `list()` goes through Stet's own library, which they take on trust.
 
+## What's only tested
+- The value of `float_average()`, and that it's between the low and the high.
+- Which way `average` rounds when it's given a rounding.
+- That two ways of making a series give the same bars: coarsening time, count or volume bars against building them at the coarser size, and calling `advance` against waiting for later observations. What each way holds is proved, but no proof compares them.
+- Which problem `combine` fails with, which one coarsening fails with when the bars are in order, and the time that those name. So is the text of each problem.
+- That coarsening accepts bars whose total doesn't fit in an Int, as long as each coarser bar's does.
+- That a call which finishes billions of bars returns at once.
+
+Each rule is also compared with a plain model, on small series in good order (tests/model.tests), and on ones with late calls and numbers of any size (tests/hostile.tests).
+
+## What's checked at run time
 If you build a `Bar` or a `Summary` yourself, such as from saved data, it's checked as it's built. One that contradicts itself, such as with a low above its high, panics. So does a period, a count, a volume or a factor that isn't positive, or a negative range. `Positive.of(n)` checks a number from outside.
