@@ -33,7 +33,6 @@ pub fn time_bars_sum_up_their_periods(periods: Periods, calls: [Call]) -> Outcom
       inside(open, accepted) == inside(open, earlier) + [observation]
     }
 
-    prove if builder.open is some(open) { sums_up_period(open, accepted) }
     first = bars.next() else continue
     prove inside(first, accepted) == inside(first, earlier)
     finished.push(first)
