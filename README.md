@@ -79,7 +79,7 @@ For combining (combine.stet and laws/combining.stet):
 
 And:
 - `average()` is the whole number nearest to `weighted_sum / quantity`, or the even one in a tie. With any rounding it's less than 1 away, and between the low and the high. It and `float_average()` are none exactly when the quantity is 0.
-- Periods that have no origin are counted from the start of 1970.
+- Periods are counted from the origin that you give, or else from the start of 1970.
 - Nothing in the package panics or overflows.
 
 The proofs about a series read its bars with `next()`. Reading them with `for` or `list()` goes through Stet's own library, which they take on trust.

@@ -10,6 +10,8 @@ pub data Periods { length: Length, origin: Moment }
 // By default periods are counted from the start of 1970 in UTC, so hours start on the hour, and
 // weeks on Thursdays.
 pub fn Periods.new(length: Length, origin: Moment = Moment.epoch()) -> Periods {
+  claim result.length == length and result.origin == origin
+
   Periods { length, origin }
 }
 
