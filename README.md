@@ -61,7 +61,7 @@ A call that's refused fails with a `Problem`:
 For any sequence of calls to a builder, including refused ones (proved.stet and laws/):
 - The quantities in all bars, including the open one, equal the quantity of the observations that were accepted.
 - A bar's open, high, low and close are the first, highest, lowest and last values that went into it. Its times, count, quantity and weighted sum are those of the same observations.
-- Time bars cover one period each, with no gap or overlap. Every accepted observation goes into the one that covers its time, and a bar is empty exactly when nothing was observed in its period.
+- Time bars cover one period each, with no gap or overlap, from that of the first call that's accepted. Every accepted observation goes into the one that covers its time, and a bar is empty exactly when nothing was observed in its period.
 - Count bars take the observations in order. A finished one has exactly its target, and the open one has fewer.
 - Volume bars take the units of quantity in order, each at the value that it was observed with. A finished one holds exactly its target, and the open one holds less.
 - Range bars take the observations in order. None is wider than the limit, and each ends only because the next value didn't fit.

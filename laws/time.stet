@@ -1,4 +1,4 @@
-// What time bars hold.
+// What time bars hold, and where they begin.
 
 part of proved
 
@@ -53,6 +53,34 @@ pub fn time_bars_sum_up_their_periods(periods: Periods, calls: [Call]) -> Outcom
   }
 
   Outcome { accepted, finished, open: builder.open }
+}
+
+// The first time bar covers the first call that's accepted, so none is made up from before that.
+// A refused call changes nothing, so those before `first` don't matter.
+pub fn time_bars_begin_with_the_first_call(periods: Periods, first: Call, later: [Call]) -> Bar? {
+  claim if periods.can_cover(first.time()) {
+    result is some(bar) and bar.start <= first.time() < bar.end
+  }
+
+  var builder = Builder(:time(periods)), accepted = List<Observation>()
+  var bars = make_call(edit builder, first, edit accepted) catch _ { return none }
+  if bars.next() is some(bar) { return bar }
+  for call in later {
+    invariant builder.rule == :time(periods)
+    invariant builder.open is some(open) and open.start <= first.time() < open.end
+
+    bars = make_call(edit builder, call, edit accepted) catch _ { continue }
+    if bars.next() is some(bar) { return bar }
+  }
+
+  builder.open
+}
+
+spec fn Call.time(self) -> Moment {
+  match self {
+    :add(observation) => observation.time
+    :advance(now) => now
+  }
 }
 
 spec fn sums_up_period(bar: Bar, observations: [Observation]) -> Bool {
