@@ -134,6 +134,25 @@ pub proof fn ties_round_to_even(summary: Summary) {
   }
 }
 
+// `average` rounds the way that it's told to. Its own claim says that it's less than 1 away.
+pub proof fn averages_round_as_asked(summary: Summary, rounding: Round) {
+  claim if summary.average(rounding) is some(average) {
+    error = average * summary.quantity - summary.weighted_sum
+    away_from_zero = if summary.weighted_sum < 0 { -error } else { error }
+    is_nearest = 2 * error.abs() < summary.quantity
+    is_tie = 2 * error.abs() == summary.quantity
+    match rounding {
+      :up => away_from_zero >= 0
+      :down => away_from_zero <= 0
+      :ceiling => error >= 0
+      :floor => error <= 0
+      :half_up => is_nearest or (is_tie and away_from_zero > 0)
+      :half_down => is_nearest or (is_tie and away_from_zero < 0)
+      :half_even => is_nearest or (is_tie and average % 2 == 0)
+    }
+  }
+}
+
 // Unless they're given an origin, periods of any length are counted from the start of 1970.
 pub proof fn periods_count_from_1970(length: Length, time: Moment) {
   claim Periods(length).has_boundary(time) == (time.micros().floor_mod(length.micros()) == 0)
