@@ -76,6 +76,7 @@ For combining (combine.stet and laws/combining.stet):
 - `combine` merges all the bars, `coarsen` each group of them, and `coarsen_by_time` those that start in each period. Their total quantity is kept.
 - A merged bar is empty exactly when its bars all were. Otherwise it has the open, high, low, close, quantity and weighted sum of all the observations behind them, and the sum of their counts.
 - Bars that are out of order are refused, and `coarsen_by_time` also refuses one that isn't within one period in a Moment's range. Any others are accepted, if their total quantity and count fit in an Int.
+- The problem that a refusal names is one that the bars have, at the time that it gives.
 
 And:
 - `average()` is the whole number nearest to `weighted_sum / quantity`, or the even one in a tie. Given another rounding, it rounds that way. It's always less than 1 away, and between the low and the high. It and `float_average()` are none exactly when the quantity is 0.
@@ -87,7 +88,7 @@ The proofs about a series read its bars with `next()`. Reading them with `for` o
 ## What's only tested
 - The value of `float_average()`, and that it's between the low and the high.
 - That two ways of making a series give the same bars: coarsening time, count or volume bars against building them at the coarser size, and calling `advance` against waiting for later observations. What each way holds is proved, but no proof compares them.
-- Which problem `combine` fails with, which one coarsening fails with when the bars are in order, and the time that those name. So is the text of each problem.
+- The text of each problem.
 - That coarsening accepts bars whose total doesn't fit in an Int, as long as each coarser bar's does.
 - That a call which finishes billions of bars returns at once.
 

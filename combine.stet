@@ -8,6 +8,7 @@ pub data Series { finished: List<Bar> = [], open: Bar? = none }
 // Returns one bar that covers all of these, or none if there are none.
 pub fn combine(bars: [Bar]) -> Bar? fails Problem {
   claim succeeds == (are_in_order(bars) and fit_in_one(bars))
+  claim if fails problem { is_fault_of(problem, bars) }
   claim if succeeds { (result is none) == bars.is_empty() }
   claim if succeeds { quantity_of(result) == total_quantity(bars) }
   claim if succeeds and result is some(whole) {
@@ -43,6 +44,7 @@ pub fn combine(bars: [Bar]) -> Bar? fails Problem {
 // Combines each `factor` bars into one. Any that are left over make the open bar.
 pub fn coarsen(bars: [Bar], factor: Positive) -> Series fails Problem {
   claim if not are_in_order(bars) { fails :late(_) } else if fit_in_one(bars) { succeeds }
+  claim if fails problem { is_fault_of(problem, bars) }
   claim if succeeds { result.quantity() == total_quantity(bars) }
   claim if succeeds { result.finished.size == bars.size / factor }
   claim if succeeds {
@@ -87,6 +89,10 @@ pub fn coarsen_by_time(bars: [Bar], periods: Periods) -> Series fails Problem {
     fails
   } else if fit_in_one(bars) {
     succeeds
+  }
+
+  claim if fails problem {
+    is_fault_of(problem, bars) or is_misfit_of(problem, bars, periods)
   }
 
   claim if succeeds { result.quantity() == total_quantity(bars) }
@@ -146,6 +152,7 @@ fn absorbed(whole: Bar, bar: Bar) -> Bar fails Problem {
 
 fn check_order(bars: [Bar]) fails Problem {
   claim succeeds == are_in_order(bars)
+  claim if fails problem { problem is :late(_) and is_fault_of(problem, bars) }
 
   for at in 1..bars.size {
     if bars[at].start < bars[at - 1].end { fail :late(bars[at - 1].end) }

@@ -25,6 +25,28 @@ pub spec fn is_in_one_period(bar: Bar, periods: Periods) -> Bool {
     and if bar.summary is some(seen) { seen.last_time.micros() < end }
 }
 
+// Whether a problem is true of these bars: one starts before the time that the one before it ends
+// at, or their total is too large.
+pub spec fn is_fault_of(problem: Problem, bars: [Bar]) -> Bool {
+  match problem {
+    :late(time) => any at in 1..bars.size { bars[at].start < time and bars[at - 1].end == time }
+    :too_large => not fit_in_one(bars)
+    :crosses(_) | :time_out_of_range => false
+  }
+}
+
+// Whether a problem is true of how one of these bars lies among the periods.
+pub spec fn is_misfit_of(problem: Problem, bars: [Bar], periods: Periods) -> Bool {
+  match problem {
+    :crosses(time) => any bar in bars {
+      not is_in_one_period(bar, periods)
+        and time.micros() == periods.start_micros(bar.start) + periods.length.micros()
+    }
+    :time_out_of_range => any bar in bars { not periods.can_cover(bar.start) }
+    :late(_) | :too_large => false
+  }
+}
+
 // Whether the last of these bars ends before its period does.
 pub spec fn stop_within_a_period(bars: [Bar], periods: Periods) -> Bool {
   bars.last() is some(last)
