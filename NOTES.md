@@ -4,6 +4,7 @@
 - **When is a range bar full?** SPEC.md doesn't say whether the value that breaks the range belongs to the old bar or the new one. Here it starts the new one, so no bar is ever wider than its range, and no bars are made up to bridge a jump.
 - **What of an observation that arrives late?** It's refused, since a finished bar never changes. A caller whose feed is out of order has to sort it first.
 - **May a quantity be zero?** Yes, since a bid or a reading may have no size. It moves the open, high, low and close, and has no weight in the average. A negative quantity isn't allowed.
+- **Should coarsening refuse a period that it has only some bars of?** It doesn't, since a series may begin in the middle of an hour. So a caller who passes each batch of minutes by itself gets a finished hour that holds just the last batch, with no warning. README.md says how to avoid that. The alternative is a coarsener that keeps its open bar between calls, as a builder does.
 
 ## Rules that must always hold
 1. No quantity is lost or made up: the quantities in all bars, including the open one, equal the quantity received.

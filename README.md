@@ -44,6 +44,8 @@ demo/main.stet is a longer program, which makes each kind of bar.
 | `coarsen(bars, 10)` | Makes one bar of each 10. It returns the `finished` ones, and an `open` one of any left over. |
 | `coarsen_by_time(bars, Periods(1h))` | The same, with one bar for each hour that has any bars. |
 
+Coarsening remembers nothing between calls, and can't tell that bars are missing: given just an hour's last minute, it returns a finished hour that holds only that minute. So if your bars come in batches, keep the finer bars behind `open`, and pass them again before the next batch. For `coarsen_by_time` they're those from `open.start` on, and for `coarsen` the last `bars.size % 10`. Don't pass `open` itself, or a builder's open bar before your data has ended, since it would be taken for a finished one.
+
 A `Bar` has a `start`, an `end` and a `summary`, which is none if it `is_empty()`. A `Summary` has the `open`, `high`, `low` and `close`, the `quantity`, the `count` of observations and the exact `weighted_sum`. Its `average()` is rounded to a whole number, and `float_average()` keeps the fraction. Both are none if the quantity is 0.
 
 `add` and `advance` take constant time and memory, and the bars that they return are only made as you loop over them. A wild quantity or time can still finish billions, so if you don't trust your feed, look at the result's `size()` before you call its `list()`. A time far in the future also makes the observations after it late, so check such a feed's times before you add them.
@@ -87,7 +89,7 @@ The proofs about a series read its bars with `next()`. Reading them with `for` o
 
 ## What's only tested
 - The value of `float_average()`, and that it's between the low and the high.
-- That two ways of making a series give the same bars: coarsening time, count or volume bars against building them at the coarser size, and calling `advance` against waiting for later observations. What each way holds is proved, but no proof compares them.
+- That two ways of making a series give the same bars: coarsening time, count or volume bars against building them at the coarser size, coarsening in batches against all at once, and calling `advance` against waiting for later observations. What each way holds is proved, but no proof compares them.
 - The text of each problem.
 - That coarsening accepts bars whose total doesn't fit in an Int, as long as each coarser bar's does.
 - That a call which finishes billions of bars returns at once.

@@ -84,6 +84,11 @@ test "a period with no bars is left out, and not called empty" {
     == ["0-120 10/10/10/10 x3", "240-360 7/7/7/7 x2", "open: none"]
 }
 
+test "a period whose first bars weren't given is still finished, and sums up just the rest" {
+  expect shown(coarsen_by_time(minutes()[2..3], Periods(3m)))
+    == ["0-180 30/30/30/30 x1", "open: none"]
+}
+
 test "a bar that's in two periods is refused" {
   expect coarsen_by_time(minutes(), Periods(90s)) fails Problem.crosses(at(90))
 
@@ -104,6 +109,31 @@ test "coarsening by time gives the bars that a longer period would have" (
   direct = build(:time(longer), observations)
   expect coarsen_by_time(fine.finished, longer).finished == direct.finished
   expect all_bars(coarsen_by_time(all_bars(fine), longer)) == all_bars(direct)
+}
+
+// This is how README.md says to coarsen a series that's still growing.
+test "coarsening in batches gives the same bars, if those behind the open one are passed again" (
+  moves: List<Move>,
+  length: Few,
+  factor: Few,
+  batch_size: Few,
+) {
+  fine = build(:time(Periods(length * 1s)), observations_of(moves)).finished
+  longer = Periods(length * factor * 1s)
+  is_by_time = each(true, false)
+  var pending = List<Bar>(), series = Series {}
+  for batch in fine.chunks(batch_size) {
+    pending.extend(batch)
+    latest = if is_by_time { coarsen_by_time(pending, longer) } else { coarsen(pending, factor) }
+    series = Series { finished: series.finished + latest.finished, open: latest.open }
+    pending = if is_by_time {
+      pending.filter(bar => latest.open is some(open) and open.start <= bar.start)
+    } else {
+      copy pending.last_items(pending.size % factor)
+    }
+  }
+
+  expect series == if is_by_time { coarsen_by_time(fine, longer) } else { coarsen(fine, factor) }
 }
 
 fn all_bars(series: Series) -> List<Bar> {
