@@ -5,6 +5,7 @@
 - **What of an observation that arrives late?** It's refused, since a finished bar never changes. A caller whose feed is out of order has to sort it first.
 - **May a quantity be zero?** Yes, since a bid or a reading may have no size. It moves the open, high, low and close, and has no weight in the average. A negative quantity isn't allowed.
 - **Should coarsening refuse a period that it has only some bars of?** It doesn't, since a series may begin in the middle of an hour. So a caller who passes each batch of minutes by itself gets a finished hour that holds just the last batch, with no warning. README.md says how to avoid that. The alternative is a coarsener that keeps its open bar between calls, as a builder does.
+- **Should combining notice every bar that's repeated or swapped?** It goes by times alone, so among bars of a single instant it can't: a repeat is counted twice, and a swap changes the open and close. One large observation makes equal volume bars, which have to be accepted. The alternative is to number the bars.
 
 ## Rules that must always hold
 1. No quantity is lost or made up: the quantities in all bars, including the open one, equal the quantity received.

@@ -77,7 +77,7 @@ For each call to a builder (builder.stet):
 For combining (combine.stet and laws/combining.stet):
 - `combine` merges all the bars, `coarsen` each group of them, and `coarsen_by_time` those that start in each period. Their total quantity is kept.
 - A merged bar is empty exactly when its bars all were. Otherwise it has the open, high, low, close, quantity and weighted sum of all the observations behind them, and the sum of their counts.
-- Bars that are out of order are refused, and `coarsen_by_time` also refuses one that isn't within one period in a Moment's range. Any others are accepted, if their total quantity and count fit in an Int.
+- A bar that starts before the one before it ends is refused, and `coarsen_by_time` also refuses one that isn't within one period in a Moment's range. Any others are accepted, if their total quantity and count fit in an Int. That includes bars of a single instant that you've swapped or repeated, since their times can't show it.
 - The problem that a refusal names is one that the bars have, at the time that it gives.
 
 And:

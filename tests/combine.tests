@@ -28,11 +28,18 @@ test "bars that are left over make the open bar" {
   expect shown(coarsen(minutes(), 4)) == ["0-240 10/30/10/30 x4", "open: 240-360 7/7/7/7 x2"]
 }
 
-test "bars that are out of order or repeated are refused, even in different groups" {
+test "a bar that starts before the last one ends is refused, even in a different group" {
   pair = [minutes()[2], minutes()[each(0, 2)]]
   expect combine(pair) fails Problem.late(at(180))
   expect coarsen(pair, each(1, 2)) fails Problem.late(at(180))
   expect coarsen_by_time(pair, Periods(1m)) fails Problem.late(at(180))
+}
+
+test "bars of a single instant are taken in the order given, even if they look like repeats" {
+  instant = build(:volume(10), [seen(1, 5, 30), seen(1, 9, 10)]).finished
+  expect instant[1] == instant[2]
+  expect show(combine(instant)) == "1-1 5/9/5/9 x40"
+  expect show(combine(instant.reversed())) == "1-1 9/9/5/5 x40"
 }
 
 test "bars whose total doesn't fit are refused" {
