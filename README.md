@@ -38,7 +38,7 @@ demo/main.stet is a longer program, which makes each kind of bar.
 | Call | What it does |
 |-|-|
 | `builder.add(observation)` | Returns the bars that the observation finished. Its value is any Int, and its quantity any Int from 0 up. Check a quantity from outside with `NonNegative.of(n)`, since a negative one panics. |
-| `builder.advance(now)` | Returns the time bars that have ended by `now`. Call it from a timer, so that bars finish while nothing is observed. |
+| `builder.advance(now)` | Returns the time bars that have ended by `now`. Call it from a timer, so that bars finish while nothing is observed. Pass the time less your feed's longest delay, or observations that are still on their way will be late. |
 | `builder.open` | The bar that's being filled, if any. Read it when your data ends, or you'll miss the last stretch. |
 | `combine(bars)` | Makes one bar of them all. |
 | `coarsen(bars, 10)` | Makes one bar of each 10. It returns the `finished` ones, and an `open` one of any left over. |
@@ -97,4 +97,4 @@ The proofs about a series read its bars with `next()`. Reading them with `for` o
 Each rule is also compared with a plain model, on small series in good order (tests/model.tests), and on ones with late calls and numbers of any size (tests/hostile.tests).
 
 ## What's checked at run time
-If you build a `Bar` or a `Summary` yourself, such as from saved data, it's checked as it's built. One that contradicts itself, such as with a low above its high, panics. So does a period, a count, a volume or a factor that isn't positive, or a negative range. `Positive.of(n)` checks a number from outside.
+If you build a `Bar` or a `Summary` yourself, such as from saved data, it's checked as it's built. It panics if its times are out of order, or its open, close or average isn't between its low and its high. A period, a count, a volume or a factor that isn't positive panics too, as does a negative range. `Positive.of(n)` checks a number from outside.
