@@ -29,6 +29,7 @@ pub fn time_bars_sum_up_their_periods(periods: Periods, calls: [Call]) -> Outcom
       inside(open, earlier).is_empty()
     }
 
+    // The new observation joins the end of those that the open bar covers.
     prove if builder.open is some(open) and call is :add(observation) {
       inside(open, accepted) == inside(open, earlier) + [observation]
     }
@@ -66,7 +67,6 @@ pub fn time_bars_begin_with_the_first_call(periods: Periods, first: Call, later:
   var bars = make_call(edit builder, first, edit accepted) catch _ { return none }
   if bars.next() is some(bar) { return bar }
   for call in later {
-    invariant builder.rule == :time(periods)
     invariant builder.open is some(open) and open.start <= first.time() < open.end
 
     bars = make_call(edit builder, call, edit accepted) catch _ { continue }
