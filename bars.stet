@@ -3,7 +3,7 @@
 
 pub module
 
-part bar, builder, combine, combine_terms, finished, periods
+part bar, builder, coarsener, combine, combine_terms, finished, periods
 
 must not panic
 

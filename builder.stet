@@ -117,7 +117,7 @@ spec fn Rule.has_period_for(self, time: Moment) -> Bool {
   if self is :time(periods) { periods.can_cover(time) }
 }
 
-// What an observation leads to. The builder only changes once all of this has been worked out.
+// What a call leads to. A builder or a coarsener only changes once all of this has been worked out.
 data Step { finished: Finished = Finished {}, open: Bar? = none }
 
 fn add_by_time(open: Bar?, observation: Observation, periods: Periods) -> Step fails Problem {
