@@ -5,6 +5,7 @@ part of bars
 // Which finer bars make one coarser bar.
 pub type Grouping =
   | factor(Positive)  // Each this many do, as in `coarsen`.
+  | time(Periods)     // Those in one period do, as in `coarsen_by_time`.
 
 // Turns a series of finished bars into coarser ones. It keeps only the bar that's being filled.
 pub type Coarsener {
@@ -14,15 +15,23 @@ pub type Coarsener {
   in_group: NonNegative = 0,             // With a factor, how many finer bars the open one has.
 }
   claim if @grouping is :factor(factor) { @in_group < factor }
+  claim if @grouping is :time(periods) and @open is some(whole) {
+    periods.has(whole)
+      and @reached is some(time)
+      and whole.start <= time < whole.end
+      and is_in_order(whole.summary, time)
+  }
 
 pub fn Coarsener.new(grouping: Grouping) -> Coarsener { Coarsener { grouping } }
 
-// Adds a finished bar, and returns the coarser bars that it finished. Bars have to come in order,
-// and mustn't overlap. One that's refused changes nothing.
+// Adds a finished bar, and returns the coarser bars that it finished. With periods there can be
+// two: the one that was open, and this bar's own. Bars have to come in order, and mustn't overlap.
+// One that's refused changes nothing.
 pub fn Coarsener.add(edit self, bar: Bar) -> Finished fails Problem {
   if @reached is some(time) and bar.start < time { fail :late(time) }
   step = match @grouping {
     :factor(factor) => add_to_group(@open, bar, factor - @in_group)
+    :time(periods) => add_to_period(@open, bar, periods)
   }
 
   @open = step.open
@@ -35,4 +44,20 @@ pub fn Coarsener.add(edit self, bar: Bar) -> Finished fails Problem {
 fn add_to_group(open: Bar?, bar: Bar, room: Int) -> Step fails Problem {
   whole = joined(open, bar)
   if room == 1 { Step { finished: Finished { first: whole } } } else { Step { open: whole } }
+}
+
+// A bar from a later period finishes the one that was open, and may reach the end of its own too.
+fn add_to_period(open: Bar?, bar: Bar, periods: Periods) -> Step fails Problem {
+  require if open is some(held) {
+    held.start <= bar.start and is_in_order(held.summary, bar.start)
+  }
+
+  var current = open, earlier: Bar? = none
+  if open is some(held) and held.end <= bar.start { earlier = current.take() }
+  whole = absorbed(current else periods.bar_at(bar.start), bar)
+  if bar.end == whole.end {
+    Step { finished: Finished { first: earlier, rest: :copies(whole, 1) } }
+  } else {
+    Step { finished: Finished { first: earlier }, open: whole }
+  }
 }

@@ -1,4 +1,4 @@
-import bars { Bar, Coarsener, Observation, Problem }
+import bars { Bar, Builder, Coarsener, Observation, Periods, Problem }
 import ./helpers { at, build, seen, show }
 
 // Gives a coarsener one bar, and shows those that it returns.
@@ -51,4 +51,76 @@ test "a bar is late whether or not its group is still open" {
   var coarsener = Coarsener(:factor(each(1, 2)))
   _ = coarsener.add(fine[1])
   expect coarsener.add(fine[0]) fails Problem.late(at(2))
+}
+
+// Four bars of a minute, of which the second is empty.
+fn minutes() -> [Bar; 4] {
+  observations = [seen(0, 10, 1), seen(120, 30, 3), seen(180, 7, 2), seen(240, 1, 1)]
+  fine = build(:time(Periods(1m)), observations).finished
+  [fine[0], fine[1], fine[2], fine[3]]
+}
+
+test "a period is returned as soon as a bar reaches its end" {
+  [a, b, c, _] = minutes()
+  var coarsener = Coarsener(:time(Periods(3m)))
+  expect coarsener.open is none
+  expect offer(edit coarsener, a) == [] and offer(edit coarsener, b) == []
+  expect show(coarsener.open) == "0-180 10/10/10/10 x1"
+
+  period = coarsener.add(c).list()
+  expect period.map(bar => show(bar)) == ["0-180 10/30/10/30 x4"]
+  expect period[0].summary?.count == 2 and period[0].summary?.average() == 25
+  expect coarsener.open is none
+}
+
+test "a repeated bar is late even when no period is open" {
+  [a, b, c, d] = minutes()
+  var coarsener = Coarsener(:time(Periods(3m)))
+  for bar in [a, b, c] { _ = coarsener.add(bar) }
+  expect coarsener.add(c) fails Problem.late(at(180))
+  expect coarsener.open is none
+  expect offer(edit coarsener, d) == []
+  expect show(coarsener.open) == "180-360 7/7/7/7 x2"
+}
+
+test "one bar can finish both the open period and its own" {
+  [a, _, _, d] = minutes()
+  var coarsener = Coarsener(:time(Periods(2m)))
+  expect offer(edit coarsener, a) == []
+  expect offer(edit coarsener, d) == ["0-120 10/10/10/10 x1", "120-240 7/7/7/7 x2"]
+  expect coarsener.open is none
+}
+
+test "a bar that's in two periods is refused, and the open one is kept" {
+  [a, b, c, _] = minutes()
+  var coarsener = Coarsener(:time(Periods(90s)))
+  expect offer(edit coarsener, a) == []
+  expect coarsener.add(b) fails Problem.crosses(at(90))
+  expect show(coarsener.open) == "0-90 10/10/10/10 x1"
+  expect offer(edit coarsener, c) == ["0-90 10/10/10/10 x1", "90-180 30/30/30/30 x3"]
+}
+
+test "a refused bar from a later period doesn't finish the open one" {
+  [a, _, c, _] = minutes()
+  var coarsener = Coarsener(:time(Periods(150s)))
+  _ = coarsener.add(a)
+  crossing = Bar { start: at(290), end: at(310), summary: none }
+  expect coarsener.add(crossing) fails Problem.crosses(at(300))
+  expect coarsener.add(bar_each([seen(576_460_752_303, 5, 1)])[0]) fails :time_out_of_range
+  expect offer(edit coarsener, Bar { ..c, end: at(150) }) == ["0-150 10/30/10/30 x4"]
+}
+
+test "minutes that are passed on as they finish make whole hours" {
+  var builder = Builder(:time(Periods(1m))), coarsener = Coarsener(:time(Periods(1h)))
+  var hours = List<Bar>()
+  for second in 0..=7200 {
+    for minute in builder.add(seen(second, 100 + second, 1)) {
+      hours.append(coarsener.add(minute).list())
+    }
+  }
+
+  expect hours.map(hour => show(hour))
+    == ["0-3600 100/3699/100/3699 x3600", "3600-7200 3700/7299/3700/7299 x3600"]
+  expect hours.all(hour => hour.summary?.count == 3600)
+  expect coarsener.open is none
 }
