@@ -28,6 +28,21 @@ pub fn Coarsener.new(grouping: Grouping) -> Coarsener { Coarsener { grouping } }
 // two: the one that was open, and this bar's own. Bars have to come in order, and mustn't overlap.
 // One that's refused changes nothing.
 pub fn Coarsener.add(edit self, bar: Bar) -> Finished fails Problem {
+  claim never allocates
+  claim if old @reached is some(time) and bar.start < time {
+    fails :late(reached) and reached == time
+  }
+
+  claim if fails { identical(self, old self) } else { @reached == bar.end }
+  claim if succeeds {
+    result.quantity() + quantity_of(@open) == quantity_of(old @open) + bar.quantity()
+  }
+
+  claim if succeeds { result.size() <= 2 }
+  claim if succeeds and @grouping is :time(periods) {
+    (@open is not none) == stop_within_a_period([bar], periods)
+  }
+
   if @reached is some(time) and bar.start < time { fail :late(time) }
   step = match @grouping {
     :factor(factor) => add_to_group(@open, bar, factor - @in_group)

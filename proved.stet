@@ -5,11 +5,11 @@
 // every bar that it needs.
 
 import ./bars {
-  Bar, Builder, Finished, Length, NonNegative, Observation, Periods, Positive, Rule, Summary,
-  count_of, merges, quantity_of, summaries, total_quantity,
+  Bar, Builder, Coarsener, Finished, Grouping, Length, NonNegative, Observation, Periods, Positive,
+  Rule, Summary, count_of, merges, quantity_of, summaries, total_quantity,
 }
 
-part laws/combining, laws/contents, laws/count_and_range, laws/time, laws/volume
+part laws/coarsening, laws/combining, laws/contents, laws/count_and_range, laws/time, laws/volume
 
 pub type Call = add(Observation) | advance(Moment)
 
