@@ -52,6 +52,14 @@ pub fn coarsen(bars: [Bar], factor: Positive) -> Series fails Problem {
       and spans(result.open, bars[result.finished.size * factor..])
   }
 
+  claim if succeeds {
+    coarsen_to(bars, :factor(factor), result.finished, result.open)
+  }
+
+  claim if fails problem {
+    if are_in_order(bars) { coarsened(bars, :factor(factor)) fails problem }
+  }
+
   check_order(bars)
   var finished = List<Bar>(), open: Bar? = none
   for at, bar in bars {
@@ -61,8 +69,10 @@ pub fn coarsen(bars: [Bar], factor: Positive) -> Series fails Problem {
     invariant finished.size == at / factor
     invariant every i, whole in finished { spans(whole, bars[i * factor..(i + 1) * factor]) }
     invariant spans(open, bars[finished.size * factor..at])
+    invariant coarsen_to(bars[..at], :factor(factor), finished, open)
 
     proof a_prefix_fits(bars, at + 1)
+    proof a_refusal_is_final(bars, at + 1, :factor(factor))
     whole = joined(open, bar)
     spec from = finished.size * factor
     prove bars[from..at + 1] == bars[from..at] + [bar]
@@ -106,6 +116,14 @@ pub fn coarsen_by_time(bars: [Bar], periods: Periods) -> Series fails Problem {
     (result.open is not none) == stop_within_a_period(bars, periods)
   }
 
+  claim if succeeds {
+    coarsen_to(bars, :time(periods), result.finished, result.open)
+  }
+
+  claim if fails problem {
+    if are_in_order(bars) { coarsened(bars, :time(periods)) fails problem }
+  }
+
   check_order(bars)
   var finished = List<Bar>(), open: Bar? = none
   for at, bar in bars {
@@ -122,8 +140,10 @@ pub fn coarsen_by_time(bars: [Bar], periods: Periods) -> Series fails Problem {
     invariant every done in finished { at > 0 and done.end <= bars[at - 1].end }
     invariant Series { finished, open }.groups(bars[..at], periods)
     invariant (open is not none) == stop_within_a_period(bars[..at], periods)
+    invariant coarsen_to(bars[..at], :time(periods), finished, open)
 
     proof a_prefix_fits(bars, at + 1)
+    proof a_refusal_is_final(bars, at + 1, :time(periods))
     if open is some(whole) and whole.end <= bar.start {
       finished.push(whole)
       open = none

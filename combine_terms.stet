@@ -114,6 +114,59 @@ pub spec fn summaries(bars: [Bar]) -> [Summary] {
   if last.summary is some(seen) { earlier + [seen] } else { earlier }
 }
 
+pub spec data Progress { finished: List<Bar> = [], open: Bar? = none }
+
+// What comes of taking bars one at a time, up to the first that's refused. `coarsen`,
+// `coarsen_by_time` and a coarsener are each proved to give this, and so to agree.
+pub spec fn coarsened(bars: [Bar], grouping: Grouping) -> Progress fails Problem {
+  claim if succeeds { are_in_order(bars) }
+  claim if succeeds and result.open is some(whole) {
+    bars.last() is some(last) and whole.start <= last.end and is_in_order(whole.summary, last.end)
+  }
+
+  bar = bars.last() else return Progress {}
+  earlier = bars[..bars.size - 1]
+  Progress { finished, open } = coarsened(earlier, grouping)
+  if earlier.last() is some(last) and bar.start < last.end { fail :late(last.end) }
+  match grouping {
+    :factor(factor) => {
+      whole = joined(open, bar)
+      with_bar(finished, whole, bars.size % factor == 0)
+    }
+    :time(periods) => if open is some(held) and held.end <= bar.start {
+      whole = absorbed(periods.bar_at(bar.start), bar)
+      with_bar(finished + [held], whole, bar.end == whole.end)
+    } else {
+      whole = absorbed(open else periods.bar_at(bar.start), bar)
+      with_bar(finished, whole, bar.end == whole.end)
+    }
+  }
+}
+
+spec fn with_bar(finished: [Bar], whole: Bar, is_finished: Bool) -> Progress {
+  if is_finished {
+    Progress { finished: finished + [whole] }
+  } else {
+    Progress { finished, open: whole }
+  }
+}
+
+// Whether these bars are all accepted, and make just these coarser ones.
+pub spec fn coarsen_to(bars: [Bar], grouping: Grouping, finished: [Bar], open: Bar?) -> Bool {
+  coarsened(bars, grouping) returns made and made.finished == finished and made.open == open
+}
+
+proof fn a_refusal_is_final(bars: [Bar], size: Int, grouping: Grouping) {
+  require 0 <= size <= bars.size
+  decreases bars.size
+
+  claim if coarsened(bars[..size], grouping) fails problem {
+    coarsened(bars, grouping) fails problem
+  }
+
+  if size < bars.size { a_refusal_is_final(bars[..bars.size - 1], size, grouping) }
+}
+
 proof fn a_prefix_fits(bars: [Bar], size: Int) {
   require 0 <= size <= bars.size
 
