@@ -55,6 +55,12 @@ pub fn Coarsener.add(edit self, bar: Bar) -> Finished fails Problem {
   step.finished
 }
 
+// Whether a coarsener is at the place in its series that these bars would bring it to.
+pub spec fn Coarsener.is_after(self, bars: [Bar]) -> Bool {
+  @reached == bars.last()?.end
+    and if @grouping is :factor(factor) { @in_group == bars.size % factor }
+}
+
 // The group has room for this many more bars.
 fn add_to_group(open: Bar?, bar: Bar, room: Int) -> Step fails Problem {
   whole = joined(open, bar)

@@ -6,7 +6,8 @@
 
 import ./bars {
   Bar, Builder, Coarsener, Finished, Grouping, Length, NonNegative, Observation, Periods, Positive,
-  Rule, Summary, count_of, merges, quantity_of, summaries, total_quantity,
+  Problem, Series, Rule, Summary, coarsen, coarsen_by_time, coarsen_to, coarsened, count_of, merges,
+  quantity_of, summaries, total_quantity,
 }
 
 part laws/coarsening, laws/combining, laws/contents, laws/count_and_range, laws/time, laws/volume
