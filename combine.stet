@@ -92,7 +92,7 @@ pub fn coarsen(bars: [Bar], factor: Positive) -> Series fails Problem {
 // Combines the bars in each period into a time bar, such as minutes into hours. The last period is
 // open unless its bars reach its end. A period that has no bars at all, not even empty ones, is
 // left out, since nothing says what happened in it. One that has only some of its bars sums up just
-// those, so to go on from the open bar, pass the finer bars behind it again.
+// those, so use a Coarsener for bars that come a few at a time.
 pub fn coarsen_by_time(bars: [Bar], periods: Periods) -> Series fails Problem {
   claim if not are_in_order(bars) {
     fails :late(_)

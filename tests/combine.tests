@@ -118,7 +118,6 @@ test "coarsening by time gives the bars that a longer period would have" (
   expect all_bars(coarsen_by_time(all_bars(fine), longer)) == all_bars(direct)
 }
 
-// This is how README.md says to coarsen a series that's still growing.
 test "coarsening in batches gives the same bars, if those behind the open one are passed again" (
   moves: List<Move>,
   length: Few,

@@ -33,6 +33,13 @@ test "periods that don't divide a day are counted from 1970, so weeks start on T
   expect build(:time(Periods(length)), [wednesday]).open.map(bar => "{bar.start}") == start
 }
 
+test "weeks start on Mondays with the origin that README.md gives" {
+  weeks = Periods(7 * 24h, Moment.epoch() + 4 * 24h)
+  wednesday = seen(1_799_227_800, 5, 1)  // 09:30 UTC on 6 January 2027
+  expect build(:time(weeks), [wednesday]).open.map(bar => "{bar.start}")
+    == "2027-01-04T00:00:00.000Z"
+}
+
 test "the clock finishes bars when no observation does" {
   var builder = Builder(minutes)
   _ = builder.add(seen(10, 5, 1))
