@@ -66,6 +66,8 @@ fn offer_each(grouping: Grouping, offered: [Bar]) -> Coarsening {
     accepted.push(bar)
     if bars.next() is some(whole) { finished.push(whole) }
     if bars.next() is some(whole) { finished.push(whole) }
+
+    // A call finishes at most two bars, so none that it returned is left unread.
     prove bars.size() == 0
   }
 
