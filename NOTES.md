@@ -4,30 +4,31 @@
 None.
 
 ## Rules that must always hold
-1. No quantity is lost or made up: the quantities in all bars, including the open one, equal the quantity received.
-2. A finished volume bar holds exactly its target, even when one observation spans several bars.
+1. No quantity is lost or made up: the quantities in all bars, including partial ones and the open one, equal the quantity accepted.
+2. A volume bar that a builder hands over holds exactly its target, even when one observation spans several bars, unless it's marked partial, and then it holds less. A partial bar doesn't count as a finished volume bar.
 3. An empty time bar is marked empty, and has no invented high or low.
 4. A bar's open, high, low and close are the first, highest, lowest and last values that went into it, and its average is weighted by their quantities.
-5. Time bars follow each other with no gap or overlap, and each observation is in the bar that covers its time.
-6. A combined bar sums up the observations behind its finer bars. So `coarsen` of count or volume bars, and `coarsen_by_time` of time bars, give the bars that the same observations would have made at the coarser size.
+5. Time bars never overlap, and each observation is in the bar that covers its time. They have no gap within a window, or at all without a schedule.
+6. A combined bar sums up the observations behind its finer bars. So `coarsen` of count or volume bars, and `coarsen_by_time` of time bars, give the bars that the same observations would have made at the coarser size, marks included, once both have handed them over.
 7. An observation or a bar that's refused changes nothing.
-8. After any sequence of calls, the bars that a coarsener has returned, and its open one, are those that the whole-list call gives for the bars that it accepted. That call is `coarsen` for a factor, and `coarsen_by_time` for periods.
-9. The quantities in those bars, including the open one, equal the quantity of the bars that it accepted.
+8. After any sequence of calls, the bars that a coarsener has returned, and its open one, are those that the whole-list call gives for the bars that it accepted. That call is `coarsen` for a factor, and `coarsen_by_time` for periods, with the same schedule.
+9. The quantities in those bars, including partial ones and the open one, equal the quantity of the bars that it accepted.
+10. With a schedule, every bar and its observations lie within one window.
 
 ## Other rules
 - The value that breaks a range starts the next bar. So no bar is wider than its range, and none is made up to bridge a jump.
 - A late observation is refused, even while its time bar is open. A caller whose feed is out of order has to sort it first.
 - A wild time or quantity is accepted, and checking the feed is the caller's job. After a time far in the future, the good observations are all late. After a quantity near the largest Int, they're too large until the bar ends, which a count bar then does only with quantities of 0.
 - A quantity may be 0, but not negative. Such an observation moves the open, high, low and close, and has no weight in the average.
-- Periods count from the start of 1970 in UTC, unless they're given an origin. So periods of 7 days start on Thursdays, and those of 7 minutes at other times each day.
+- Without a schedule, periods count from the start of 1970 in UTC, unless they're given an origin. So periods of 7 days start on Thursdays, and those of 7 minutes at other times each day.
 - A builder isn't saved or resumed, and nor is a coarsener. Bars have no saved format.
-- A time series begins with the period of its first observation or its first `advance`. There are no empty bars before that.
+- A time series begins with the period of its first observation or its first `advance`. There are no empty bars before that. If that `advance` is outside the windows, it begins at the next opening.
 - A time bar whose observations all have a quantity of 0 isn't empty.
-- Periods have a fixed length, so they don't follow calendar months or daylight saving.
+- Periods have a fixed length, so only a schedule makes them follow calendar months or daylight saving.
 - A count, volume or range bar starts at its first observation and ends at its last.
 - An observation that's split is counted only in the bar where it begins, so the counts add up to the number of observations. A volume bar that holds only the excess has a count of 0.
 - An observation that exactly fills a volume bar leaves nothing in the next, and no bar is open until another arrives.
-- `advance` does nothing under the other rules, or with a time before the open bar's end. An observation from before the time that it was given can still join the open bar.
+- `advance` does nothing with a time before the open time bar's end. Under the other rules it does nothing unless it reaches a close. An observation from before the time that it was given can still join the open bar.
 - `average()` rounds a tie to the even number, unless it's given another rounding.
 - `float_average()` is right to 15 digits, and is never below the low or above the high, taken as floats.
 - `coarsen` only counts bars. So its groups of time bars needn't line up with the clock, and its groups of range bars aren't the bars of any wider range.
@@ -35,5 +36,17 @@ None.
 - Coarsening accepts a period that it has only some bars of, since a series may begin in the middle of an hour.
 - Bars of a single instant are taken in the order given, and aren't numbered. So a repeat is counted twice, and a swap changes the open and close.
 - A coarsener refuses a bar exactly when the whole-list call would refuse the bars accepted so far followed by this one, and with the same problem. So a bar that starts before the last accepted one ends is late, even when no bar is open.
-- A coarsener has no open bar before its first bar, or when the last bar that it accepted completed a group or reached the end of its period.
+- A coarsener has no open bar before its first bar, or when the last bar that it accepted ended a group or reached the end of its period.
 - A call's time and a coarsener's memory don't grow with the number of bars that it has taken.
+
+### With a schedule
+- A window covers its opening but not its close. Windows may touch and differ in length, and there may be none. A list is refused at the first window that doesn't close after it opens, or that opens before the previous one closes.
+- An observation that's in no window is refused as closed, unless it's late.
+- Time bars are counted from each window's opening, whatever origin the periods have, and a window's last bar ends at its close. There are none between windows, and none is partial. Once the series has begun, a window with no observations has its empty bars.
+- Under the other rules, a close ends the open bar, which is marked partial. It's handed over by an observation in a later window, or by an `advance` to the close or after.
+- An `advance` to a close or after hands over the rest of that window's bars, and makes anything before that close late. Outside the windows no bar is open.
+- A call's time may grow with the windows that it passes, but not with the rest of the schedule.
+- In coarsening, a bar that isn't late is refused as closed if it starts in no window. It's refused as crossing if it runs past the end of its period, or with a factor past its window's close, or has an observation at that very time.
+- Coarser periods are a builder's, for that length and schedule, and their bars are never partial.
+- With a factor, a group also ends with a bar that's partial or reaches the close, or just before a bar from a later window. A group that ends with too few bars is partial.
+- With or without a schedule, a bar made by a factor or by `combine` is partial if any of its bars is.
