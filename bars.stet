@@ -3,16 +3,17 @@
 
 pub module
 
-part bar, builder, coarsener, combine, combine_terms, finished, periods
+part bar, builder, coarsener, combine, combine_terms, finished, periods, schedule
 
 must not panic
 
-// Why an observation or a bar was refused.
+// Why an observation, a bar or a list of windows was refused.
 pub type Problem =
   | late(Moment)       // It starts before this time, which the series has reached.
   | too_large          // A bar's quantity or count wouldn't fit in an Int.
   | time_out_of_range  // Its period would start or end outside the range of a Moment.
   | crosses(Moment)    // A bar is on both sides of this boundary between coarser periods.
+  | bad_window(Size)   // The window at this index, counting from 0, is the first that's wrong.
 
 Problem is Shown {
   fn text(self) -> Text {
@@ -21,6 +22,7 @@ Problem is Shown {
       :too_large => "a bar's quantity or count wouldn't fit in an Int"
       :time_out_of_range => "a period would start or end too far from 1970"
       :crosses(boundary) => "a bar crosses the start of a period, at {boundary}"
+      :bad_window(at) => "the window at index {at} is empty, backward or out of order"
     }
   }
 }

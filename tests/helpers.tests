@@ -1,9 +1,13 @@
-import bars { Bar, Builder, NonNegative, Observation, Rule, Series, Summary }
+import bars { Bar, Builder, NonNegative, Observation, Rule, Schedule, Series, Summary, Window }
 
 pub fn at(second: Int) -> Moment { Moment.from_seconds(second) }
 
 pub fn seen(second: Int, value: Int, quantity: NonNegative) -> Observation {
   Observation { time: at(second), value, quantity }
+}
+
+pub fn schedule_of(seconds: [(Int, Int)]) -> Schedule {
+  Schedule(seconds.map(((open, close)) => Window { open: at(open), close: at(close) }))
 }
 
 pub fn build(rule: Rule, observations: [Observation]) -> Series {

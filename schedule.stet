@@ -1,0 +1,37 @@
+// The windows of time that bars are kept within, such as a market's trading hours.
+
+part of bars
+
+// A stretch of time that covers its opening but not its close.
+pub data Window { open: Moment, close: Moment }
+
+// Windows in order of time. Its copies share them, so it's cheap to give one to many builders.
+pub type Schedule { pub readonly windows: Frozen<List<Window>> }
+  claim every window in @windows { window.open < window.close }
+  claim every at in 0..@windows.size {
+    every later in at + 1..@windows.size { @windows[at].close <= @windows[later].open }
+  }
+
+// Each window has to close after it opens, and mustn't open before the previous one closes.
+pub fn Schedule.new(windows: [Window]) -> Schedule fails Problem {
+  claim succeeds == every at in 0..windows.size { is_good_window(windows, at) }
+  claim if succeeds { result.windows.value == windows }
+  claim if fails problem {
+    problem is :bad_window(at)
+      and at < windows.size
+      and not is_good_window(windows, at)
+      and every earlier in 0..at { is_good_window(windows, earlier) }
+  }
+
+  for at, window in windows {
+    if window.close <= window.open or (at > 0 and window.open < windows[at - 1].close) {
+      fail :bad_window(at)
+    }
+  }
+
+  Schedule { windows: Frozen.of(copy windows) }
+}
+
+pub spec fn is_good_window(windows: [Window], at: Int) -> Bool {
+  windows[at].open < windows[at].close and (at == 0 or windows[at - 1].close <= windows[at].open)
+}
