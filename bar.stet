@@ -26,8 +26,9 @@ pub data Summary {
     i128(low) * quantity <= weighted_sum <= i128(high) * quantity
 
 // One stretch of a series. A time bar covers its whole period, up to but not including `end`. Any
-// other bar runs from its first observation to its last. An empty bar has no summary.
-pub data Bar { start: Moment, end: Moment, summary: Summary? }
+// other bar runs from its first observation to its last. An empty bar has no summary. A partial
+// bar is one that a window's close ended before its rule did, or a group that has such a bar.
+pub data Bar { start: Moment, end: Moment, summary: Summary?, is_partial: Bool = false }
   where start <= end, lies_within(summary, start, end)
 
 fn lies_within(summary: Summary?, start: Moment, end: Moment) -> Bool {

@@ -183,7 +183,12 @@ fn check_order(bars: [Bar]) fails Problem {
 fn joined(earlier: Bar?, later: Bar) -> Bar fails Problem {
   bar = earlier else return later
   if later.start < bar.end { fail :late(bar.end) }
-  Bar { start: bar.start, end: later.end, summary: summary_of_both(bar, later) }
+  Bar {
+    start: bar.start,
+    end: later.end,
+    summary: summary_of_both(bar, later),
+    is_partial: bar.is_partial or later.is_partial,
+  }
 }
 
 fn summary_of_both(earlier: Bar, later: Bar) -> Summary? fails Problem {

@@ -53,12 +53,13 @@ pub spec fn stop_within_a_period(bars: [Bar], periods: Periods) -> Bool {
     and last.end.micros() < periods.start_micros(last.start) + periods.length.micros()
 }
 
-// Whether a bar runs from the start of these to their end, and sums them up. There's no bar just if
-// there are none.
+// Whether a bar runs from the start of these to their end, sums them up, and is partial just if one
+// of them is. There's no bar just if there are none.
 pub spec fn spans(whole: Bar?, bars: [Bar]) -> Bool {
   whole?.start == bars.first()?.start
     and whole?.end == bars.last()?.end
     and merges(whole?.summary, summaries(bars))
+    and (whole?.is_partial else false) == bars.any(bar => bar.is_partial)
 }
 
 // Whether each period that one of these bars starts in has one bar in the series, in order, which

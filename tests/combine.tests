@@ -18,6 +18,22 @@ test "empty bars add their time to a combined bar, and no values" {
   expect show(combine(minutes()[3..5])) == "180-300 empty"
 }
 
+test "a bar that's combined, or made by a factor, is partial if any of its bars is" {
+  var fine = minutes()
+  fine[each(0, 1, 2)].is_partial = true
+  expect show(combine(fine)) == "partial 0-360 10/30/7/7 x6"
+  expect shown(coarsen(fine, 3))
+    == ["partial 0-180 10/30/10/30 x4", "180-360 7/7/7/7 x2", "open: none"]
+
+  // Without a schedule, a partial bar doesn't end its group.
+  expect shown(coarsen(fine, 7)) == ["open: partial 0-360 10/30/7/7 x6"]
+}
+
+test "a period's bar isn't partial, even if its bars are" {
+  fine = minutes().map(bar => Bar { ..bar, is_partial: true })
+  expect coarsen_by_time(fine, Periods(4m)) == coarsen_by_time(minutes(), Periods(4m))
+}
+
 test "no bars make no bars" {
   expect combine([]) is none
   expect coarsen([], 2) == Series {}

@@ -16,10 +16,12 @@ pub fn build(rule: Rule, observations: [Observation]) -> Series {
   Series { finished, open: builder.open }
 }
 
-// Writes a bar as "START-END OPEN/HIGH/LOW/CLOSE xQUANTITY", with its times in seconds.
+// Writes a bar as "START-END OPEN/HIGH/LOW/CLOSE xQUANTITY", with its times in seconds. A partial
+// one begins with "partial".
 pub fn show(bar: Bar?) -> Text {
-  Bar { start, end, summary } = bar else return "none"
-  span = "{start.seconds()}-{end.seconds()}"
+  Bar { start, end, summary, is_partial } = bar else return "none"
+  mark = if is_partial { "partial " } else { "" }
+  span = "{mark}{start.seconds()}-{end.seconds()}"
   s = summary else return "{span} empty"
   "{span} {s.open}/{s.high}/{s.low}/{s.close} x{s.quantity}"
 }
