@@ -1,7 +1,7 @@
 # Notes
 
 ## Open questions about the spec
-None.
+- What should `size()` say of more bars than an Int can count? One call can do that: with volume bars of 1, a partial bar of quantity 0, and then an observation of the largest Int in a later window. For now the observation is accepted and every bar can be read, but `size()` is the largest Int, which is one too few. The other ways are to refuse the observation, or to give `size()` a wider type, which could break callers.
 
 ## Rules that must always hold
 1. No quantity is lost or made up: the quantities in all bars, including partial ones and the open one, equal the quantity accepted.

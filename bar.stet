@@ -101,6 +101,8 @@ fn Bar.around(summary: Summary) -> Bar {
   Bar { start: summary.first_time, end: summary.last_time, summary }
 }
 
+fn Bar.as_partial(self) -> Bar { Bar { ..self, is_partial: true } }
+
 // Adds later observations to the earlier ones, if there are any.
 fn extended(earlier: Summary?, later: Summary) -> Summary fails Problem {
   require is_in_order(earlier, later.first_time)

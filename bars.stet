@@ -3,7 +3,7 @@
 
 pub module
 
-part bar, builder, coarsener, combine, combine_terms, finished, periods, schedule
+part bar, builder, coarsener, combine, combine_terms, finished, periods, schedule, scheduled
 
 must not panic
 
@@ -13,6 +13,7 @@ pub type Problem =
   | too_large          // A bar's quantity or count wouldn't fit in an Int.
   | time_out_of_range  // Its period would start or end outside the range of a Moment.
   | crosses(Moment)    // A bar is on both sides of this boundary between coarser periods.
+  | closed(Moment)     // It starts at this time, which is in none of the schedule's windows.
   | bad_window(Size)   // The window at this index, counting from 0, is the first that's wrong.
 
 Problem is Shown {
@@ -22,6 +23,7 @@ Problem is Shown {
       :too_large => "a bar's quantity or count wouldn't fit in an Int"
       :time_out_of_range => "a period would start or end too far from 1970"
       :crosses(boundary) => "a bar crosses the start of a period, at {boundary}"
+      :closed(time) => "no window is open at {time}"
       :bad_window(at) => "the window at index {at} is empty, backward or out of order"
     }
   }

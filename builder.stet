@@ -12,8 +12,10 @@ pub type Rule =
 // Turns a series of observations into bars. It keeps only the bar that's being filled.
 pub type Builder {
   pub readonly rule: Rule,
-  pub readonly open: Bar?,        // The bar that's being filled, if one has begun.
-  pub readonly reached: Moment?,  // An observation from before this time is late.
+  pub readonly schedule: Schedule?,
+  pub readonly open: Bar? = none,        // The bar that's being filled, if one has begun.
+  pub readonly reached: Moment? = none,  // An observation from before this time is late.
+  passed: Size = 0,                      // How many of the schedule's windows have closed.
 }
   claim if @open?.summary is some(seen) { @reached is some(time) and seen.last_time <= time }
   claim if @rule is :volume(target) { quantity_of(@open) < target }
@@ -22,7 +24,10 @@ pub type Builder {
     periods.has(bar) and @reached is some(time) and bar.start <= time < bar.end
   }
 
-pub fn Builder.new(rule: Rule) -> Builder { Builder { rule, open: none, reached: none } }
+// With a schedule, each bar is kept within one of its windows.
+pub fn Builder.new(rule: Rule, take schedule: Schedule? = none) -> Builder {
+  Builder { rule, schedule }
+}
 
 // Adds an observation, and returns the bars that it finished. Observations have to come in
 // order of time, though several may have the same time. One that's refused changes nothing.
@@ -49,11 +54,13 @@ pub fn Builder.add(edit self, observation: Observation) -> Finished fails Proble
   }
 
   if @reached is some(time) and observation.time < time { fail :late(time) }
-  step = match @rule {
-    :time(periods) => add_by_time(@open, observation, periods)
-    :count(target) => add_by_count(@open?.summary, observation, target)
-    :volume(target) => add_by_volume(@open?.summary, observation, target)
-    :range(limit) => add_by_range(@open?.summary, observation, limit)
+  step = if @schedule is some(schedule) {
+    at = schedule.index_at(observation.time, from: @passed)
+    in_window = @add_in_window(observation, at)
+    @passed = at
+    in_window
+  } else {
+    add_by_rule(@open, observation, @rule)
   }
 
   @open = step.open
@@ -63,7 +70,8 @@ pub fn Builder.add(edit self, observation: Observation) -> Finished fails Proble
 
 // Says that time has passed, and returns the time bars that ended at or before `now`. Without this,
 // a time bar stays open until a later observation arrives. If no bar has begun, the one that `now`
-// is in begins. It does nothing under the other rules, or if `now` is before the open bar's end.
+// is in begins. It does nothing if `now` is before the open time bar's end. Under the other rules,
+// it does nothing unless a window has closed, and then it returns the open bar as a partial one.
 pub fn Builder.advance(edit self, now: Moment) -> Finished fails Problem {
   claim never allocates
   claim if @rule.has_period_for(now) or (old @open is some(bar) and now < bar.end) {
@@ -84,7 +92,7 @@ pub fn Builder.advance(edit self, now: Moment) -> Finished fails Problem {
     @open is some(next) and next.is_empty() and next.start <= now and @reached == next.start
   }
 
-  :time(periods) = @rule else return Finished {}
+  :time(periods) = @rule else return @advance_in_schedule(now)
   if @open is some(bar) and now < bar.end { return Finished {} }
   next = periods.bar_at(now)
   finished = finished_before(next, @open, periods)
@@ -119,6 +127,17 @@ spec fn Rule.has_period_for(self, time: Moment) -> Bool {
 
 // What a call leads to. A builder or a coarsener only changes once all of this has been worked out.
 data Step { finished: Finished = Finished {}, open: Bar? = none }
+
+fn add_by_rule(open: Bar?, observation: Observation, rule: Rule) -> Step fails Problem {
+  require is_in_order(open?.summary, observation.time)
+
+  match rule {
+    :time(periods) => add_by_time(open, observation, periods)
+    :count(target) => add_by_count(open?.summary, observation, target)
+    :volume(target) => add_by_volume(open?.summary, observation, target)
+    :range(limit) => add_by_range(open?.summary, observation, limit)
+  }
+}
 
 fn add_by_time(open: Bar?, observation: Observation, periods: Periods) -> Step fails Problem {
   require is_in_order(open?.summary, observation.time)

@@ -9,7 +9,11 @@ part of bars
 pub type Finished { first: Bar? = none, rest: Run = :nothing }
 
 // Bars that are alike enough to be described all at once.
-type Run = nothing | copies(Bar, RunLength) | gap(Gap)
+type Run =
+  | nothing
+  | copies(Bar, RunLength)
+  | pieces(Bar, RunLength)  // A bar that an observation begins in, and copies that don't count it.
+  | gap(Gap)
 
 // A stretch of periods in which nothing was observed.
 data Gap { start: Moment, end: Moment, length: Length } where start <= end
@@ -33,6 +37,11 @@ pub Finished is Iterator {
         @rest = :copies(bar, left - 1)
         bar
       }
+      :pieces(bar, copies) => {
+        uncounted = Bar { ..bar, summary: bar.summary.map(seen => Summary { ..seen, count: 0 }) }
+        @rest = :copies(uncounted, copies)
+        bar
+      }
       :gap(gap) if gap.end - gap.start >= gap.length => {
         bar = Bar { start: gap.start, end: gap.start + gap.length, summary: none }
         @rest = :gap(Gap { ..gap, start: bar.end })
@@ -44,14 +53,18 @@ pub Finished is Iterator {
 }
 
 // Returns how many bars are left to read, without making them.
+//
+// One call can finish a bar more than an Int can count: a partial bar with no quantity, and then
+// the largest Int of volume bars of 1. Until the first of those is read, this is one too few.
 pub fn Finished.size(self) -> Int {
   in_run = match @rest {
     :nothing => 0
     :copies(_, left) => left
+    :pieces(_, copies) => 1 + copies
     :gap(gap) => (gap.end - gap.start) / gap.length
   }
 
-  in_run + if @first is none { 0 } else { 1 }
+  in_run.saturating_add(if @first is none { 0 } else { 1 })
 }
 
 // The total quantity of the bars that are left.

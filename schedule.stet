@@ -35,3 +35,27 @@ pub fn Schedule.new(windows: [Window]) -> Schedule fails Problem {
 pub spec fn is_good_window(windows: [Window], at: Int) -> Bool {
   windows[at].open < windows[at].close and (at == 0 or windows[at - 1].close <= windows[at].open)
 }
+
+// Returns how many windows have closed by this time, or `from` if that's more. It looks ahead in
+// strides that double, so its time depends on how many it passes, and not on how many there are.
+fn Schedule.closed_by(self, time: Moment, from: Size) -> Size {
+  require from <= @windows.size
+
+  var passed = from, stride = 1
+  while stride <= @windows.size - passed and @windows[passed + stride - 1].close <= time {
+    passed += stride
+    stride *= 2
+  }
+
+  unsure = @windows[passed..].first_items(stride - 1)
+  passed + unsure.partition_point(window => window.close <= time)
+}
+
+// Returns the index of the window that a time is in. Those before `from` have closed by then.
+fn Schedule.index_at(self, time: Moment, from: Size) -> Size fails Problem {
+  require from <= @windows.size
+
+  at = @closed_by(time, from)
+  if at == @windows.size or time < @windows[at].open { fail :closed(time) }
+  at
+}

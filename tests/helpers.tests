@@ -1,4 +1,6 @@
-import bars { Bar, Builder, NonNegative, Observation, Rule, Schedule, Series, Summary, Window }
+import bars {
+  Bar, Builder, Finished, NonNegative, Observation, Rule, Schedule, Series, Summary, Window,
+}
 
 pub fn at(second: Int) -> Moment { Moment.from_seconds(second) }
 
@@ -10,8 +12,11 @@ pub fn schedule_of(seconds: [(Int, Int)]) -> Schedule {
   Schedule(seconds.map(((open, close)) => Window { open: at(open), close: at(close) }))
 }
 
-pub fn build(rule: Rule, observations: [Observation]) -> Series {
-  var builder = Builder(rule), finished = List<Bar>()
+// The schedule of most examples. Its last two windows touch.
+pub fn three_windows() -> Schedule { schedule_of([(30, 180), (300, 400), (400, 450)]) }
+
+pub fn build(rule: Rule, observations: [Observation], schedule: Schedule? = none) -> Series {
+  var builder = Builder(rule, schedule), finished = List<Bar>()
   for observation in observations { finished.append(builder.add(observation).list()) }
   Series { finished, open: builder.open }
 }
@@ -25,6 +30,8 @@ pub fn show(bar: Bar?) -> Text {
   s = summary else return "{span} empty"
   "{span} {s.open}/{s.high}/{s.low}/{s.close} x{s.quantity}"
 }
+
+pub fn show_each(bars: Finished) -> List<Text> { bars.map(bar => show(bar)) }
 
 pub fn shown(series: Series) -> List<Text> {
   series.finished.map(bar => show(bar)) + ["open: {show(series.open)}"]
