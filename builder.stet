@@ -16,6 +16,7 @@ pub type Builder {
   pub readonly open: Bar? = none,        // The bar that's being filled, if one has begun.
   pub readonly reached: Moment? = none,  // An observation from before this time is late.
   passed: Size = 0,                      // How many of the schedule's windows have closed.
+  has_begun: Bool = false,               // With a schedule, whether a series of time bars has.
 }
   claim if @open?.summary is some(seen) { @reached is some(time) and seen.last_time <= time }
   claim if @rule is :volume(target) { quantity_of(@open) < target }
@@ -24,7 +25,8 @@ pub type Builder {
     periods.has(bar) and @reached is some(time) and bar.start <= time < bar.end
   }
 
-// With a schedule, each bar is kept within one of its windows.
+// With a schedule, each bar is kept within one of its windows, and periods are counted from each
+// window's opening in place of their origin.
 pub fn Builder.new(rule: Rule, take schedule: Schedule? = none) -> Builder {
   Builder { rule, schedule }
 }
@@ -56,8 +58,9 @@ pub fn Builder.add(edit self, observation: Observation) -> Finished fails Proble
   if @reached is some(time) and observation.time < time { fail :late(time) }
   step = if @schedule is some(schedule) {
     at = schedule.index_at(observation.time, from: @passed)
-    in_window = @add_in_window(observation, at)
+    in_window = @add_in_window(observation, schedule, at)
     @passed = at
+    @has_begun = true
     in_window
   } else {
     add_by_rule(@open, observation, @rule)
@@ -70,8 +73,11 @@ pub fn Builder.add(edit self, observation: Observation) -> Finished fails Proble
 
 // Says that time has passed, and returns the time bars that ended at or before `now`. Without this,
 // a time bar stays open until a later observation arrives. If no bar has begun, the one that `now`
-// is in begins. It does nothing if `now` is before the open time bar's end. Under the other rules,
-// it does nothing unless a window has closed, and then it returns the open bar as a partial one.
+// is in begins, or outside a schedule's windows, the series begins at the next opening. It does
+// nothing if `now` is before the open time bar's end.
+//
+// Under the other rules it does nothing until a window closes, and then returns the open bar as a
+// partial one. Under any rule, what's before a close that it has reached is late.
 pub fn Builder.advance(edit self, now: Moment) -> Finished fails Problem {
   claim never allocates
   claim if @rule.has_period_for(now) or (old @open is some(bar) and now < bar.end) {
@@ -92,8 +98,13 @@ pub fn Builder.advance(edit self, now: Moment) -> Finished fails Problem {
     @open is some(next) and next.is_empty() and next.start <= now and @reached == next.start
   }
 
-  :time(periods) = @rule else return @advance_in_schedule(now)
-  if @open is some(bar) and now < bar.end { return Finished {} }
+  :time(periods) = @rule else {
+    schedule = @schedule else return Finished {}
+    return @advance_past_closes(now, schedule)
+  }
+
+  if @is_before_open_end(now) { return Finished {} }
+  if @schedule is some(schedule) { return @advance_time_bars(now, schedule, periods.length) }
   next = periods.bar_at(now)
   finished = finished_before(next, @open, periods)
   @open = next
@@ -102,6 +113,8 @@ pub fn Builder.advance(edit self, now: Moment) -> Finished fails Problem {
   @reached = next.start
   finished
 }
+
+fn Builder.is_before_open_end(self, time: Moment) -> Bool { @open is some(bar) and time < bar.end }
 
 pub spec fn Builder.is_late(self, observation: Observation) -> Bool {
   @reached is some(time) and observation.time < time

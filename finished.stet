@@ -14,9 +14,14 @@ type Run =
   | copies(Bar, RunLength)
   | pieces(Bar, RunLength)  // A bar that an observation begins in, and copies that don't count it.
   | gap(Gap)
+  | lull(Lull)
 
 // A stretch of periods in which nothing was observed.
 data Gap { start: Moment, end: Moment, length: Length } where start <= end
+
+// The same in a schedule: a gap in one window, and then all that's before `until` in the windows
+// from `upcoming` on.
+data Lull { gap: Gap, schedule: Schedule, upcoming: Size, until: Moment }
 
 // It leaves room to count the bar that comes before the run.
 type RunLength = Int where 0 <= it < Int.max_value()
@@ -32,6 +37,7 @@ pub Finished is Iterator {
     }
 
     if @first.take() is some(bar) { return bar }
+    if edit @rest is :lull(lull) { return lull.next() }
     match @rest {
       :copies(bar, left) if left > 0 => {
         @rest = :copies(bar, left - 1)
@@ -52,7 +58,35 @@ pub Finished is Iterator {
   }
 }
 
-// Returns how many bars are left to read, without making them.
+fn Lull.next(edit self) -> Bar? {
+  if @gap.start == @gap.end {
+    window = try @schedule.windows.get(@upcoming)
+    if @until <= window.open { return none }
+    @gap = Gap { ..@gap, start: window.open, end: min(window.close, @until) }
+    @upcoming += 1
+  }
+
+  Gap { start, end, length } = @gap
+  bar = Bar { start, end: start + min(length, end - start), summary: none }
+  @gap = Gap { start: bar.end, end, length }
+  bar
+}
+
+fn Lull.size(self) -> Int {
+  var size = periods_in(@gap.end - @gap.start, @gap.length)
+  for window in @schedule.windows[@upcoming..] {
+    if @until <= window.open { break }
+    size += periods_in(min(window.close, @until) - window.open, @gap.length)
+  }
+
+  size
+}
+
+// The last period may be a short one.
+fn periods_in(span: Duration, length: Length) -> Int { span.micros().ceil_div(length.micros()) }
+
+// Returns how many bars are left to read, without making them. With a schedule, its time grows with
+// the windows that they're in.
 //
 // One call can finish a bar more than an Int can count: a partial bar with no quantity, and then
 // the largest Int of volume bars of 1. Until the first of those is read, this is one too few.
@@ -62,6 +96,7 @@ pub fn Finished.size(self) -> Int {
     :copies(_, left) => left
     :pieces(_, copies) => 1 + copies
     :gap(gap) => (gap.end - gap.start) / gap.length
+    :lull(lull) => lull.size()
   }
 
   in_run.saturating_add(if @first is none { 0 } else { 1 })

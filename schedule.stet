@@ -5,6 +5,15 @@ part of bars
 // A stretch of time that covers its opening but not its close.
 pub data Window { open: Moment, close: Moment }
 
+// Returns the empty bar of the period that a time is in. Periods are counted from the opening, and
+// the last one ends at the close.
+fn Window.bar_at(self, time: Moment, length: Length) -> Bar {
+  require @open <= time < @close
+
+  start = @open + (time - @open).round_down(length)
+  Bar { start, end: start + min(length, @close - start), summary: none }
+}
+
 // Windows in order of time. Its copies share them, so it's cheap to give one to many builders.
 pub type Schedule { pub readonly windows: Frozen<List<Window>> }
   claim every window in @windows { window.open < window.close }

@@ -3,8 +3,17 @@
 part of bars
 
 // Works out what comes of an observation that's in the window at this index.
-fn Builder.add_in_window(self, observation: Observation, at: Size) -> Step fails Problem {
+fn Builder.add_in_window(self, observation: Observation, schedule: Schedule, at: Size) -> Step
+    fails Problem {
   require is_in_order(@open?.summary, observation.time)
+
+  if @rule is :time(periods) and not @is_before_open_end(observation.time) {
+    next = schedule.windows[at].bar_at(observation.time, periods.length)
+    return Step {
+      finished: @time_bars_before(next.start, schedule, periods.length),
+      open: Bar { ..next, summary: Summary.of_one(observation) },
+    }
+  }
 
   if at > @passed and @open is some(bar) { return add_after_close(bar, observation, @rule) }
   add_by_rule(@open, observation, @rule)
@@ -24,11 +33,45 @@ fn add_after_close(ended: Bar, observation: Observation, rule: Rule) -> Step fai
 }
 
 // Moves past the windows that have closed by `now`, and returns the bar that this ends, if any.
-fn Builder.advance_in_schedule(edit self, now: Moment) -> Finished {
-  schedule = @schedule else return Finished {}
+fn Builder.advance_past_closes(edit self, now: Moment, schedule: Schedule) -> Finished {
   passed = schedule.closed_by(now, from: @passed)
   if passed == @passed { return Finished {} }
   @reached = schedule.windows[passed - 1].close
   @passed = passed
   Finished { first: @open.take()?.as_partial() }
+}
+
+// Moves on to the time bar that `now` is in, or to none if it's outside the windows.
+fn Builder.advance_time_bars(
+  edit self,
+  now: Moment,
+  schedule: Schedule,
+  length: Length,
+) -> Finished {
+  passed = schedule.closed_by(now, from: @passed)
+  next = if schedule.windows.get(passed) is some(window) and window.open <= now {
+    window.bar_at(now, length)
+  } else {
+    none
+  }
+
+  finished = @time_bars_before(next?.start else now, schedule, length)
+  @open = next
+  @reached = next?.start else schedule.windows[..passed].last()?.close
+  @passed = passed
+  @has_begun = true
+  finished
+}
+
+// Returns the time bar that's open, and an empty one for each later period that's before `until`.
+fn Builder.time_bars_before(self, until: Moment, schedule: Schedule, length: Length) -> Finished {
+  if not @has_begun { return Finished {} }
+  lull = if @open is some(bar) {
+    end = min(schedule.windows[@passed].close, until)
+    Lull { gap: Gap { start: bar.end, end, length }, schedule, upcoming: @passed + 1, until }
+  } else {
+    Lull { gap: Gap { start: until, end: until, length }, schedule, upcoming: @passed, until }
+  }
+
+  Finished { first: @open, rest: :lull(lull) }
 }

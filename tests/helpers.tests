@@ -31,7 +31,7 @@ pub fn show(bar: Bar?) -> Text {
   "{span} {s.open}/{s.high}/{s.low}/{s.close} x{s.quantity}"
 }
 
-pub fn show_each(bars: Finished) -> List<Text> { bars.map(bar => show(bar)) }
+pub fn show_each(take bars: Finished) -> List<Text> { (take bars).map(bar => show(bar)) }
 
 pub fn shown(series: Series) -> List<Text> {
   series.finished.map(bar => show(bar)) + ["open: {show(series.open)}"]

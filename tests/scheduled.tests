@@ -46,7 +46,7 @@ test "a count bar is partial if its window closes first, even where the next one
     ["partial 399-399 1/1/1/1 x0"],
   ]
 
-  expect returned.map(bars => bars.first()?.summary?.count) == [1, 2, none, 1]
+  expect returned.map(bars => (copy bars).first()?.summary?.count) == [1, 2, none, 1]
 }
 
 test "a close ends a range bar, although the next value is within the range" {
