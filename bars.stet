@@ -12,7 +12,7 @@ pub type Problem =
   | late(Moment)       // It starts before this time, which the series has reached.
   | too_large          // A bar's quantity or count wouldn't fit in an Int.
   | time_out_of_range  // Its period would start or end outside the range of a Moment.
-  | crosses(Moment)    // A bar is on both sides of this boundary between coarser periods.
+  | crosses(Moment)    // A bar is on both sides of this end of a coarser period or a window.
   | closed(Moment)     // It starts at this time, which is in none of the schedule's windows.
   | bad_window(Size)   // The window at this index, counting from 0, is the first that's wrong.
 

@@ -10,23 +10,28 @@ pub type Grouping =
 // Turns a series of finished bars into coarser ones. It keeps only the bar that's being filled.
 pub type Coarsener {
   pub readonly grouping: Grouping,
+  pub readonly schedule: Schedule?,
   pub readonly open: Bar? = none,        // The coarser bar that's being filled, if one has begun.
   pub readonly reached: Moment? = none,  // A bar that starts before this time is late.
   in_group: NonNegative = 0,             // With a factor, how many finer bars the open one has.
+  passed: Size = 0,                      // How many windows are before the last bar's.
 }
   claim if @grouping is :factor(factor) { @in_group < factor }
   claim if @grouping is :time(periods) and @open is some(whole) {
-    periods.has(whole)
+    (@schedule is not none or periods.has(whole))
       and @reached is some(time)
       and whole.start <= time < whole.end
       and is_in_order(whole.summary, time)
   }
 
-pub fn Coarsener.new(grouping: Grouping) -> Coarsener { Coarsener { grouping } }
+// With a schedule, each bar is kept within one of its windows, as a builder's is.
+pub fn Coarsener.new(grouping: Grouping, take schedule: Schedule? = none) -> Coarsener {
+  Coarsener { grouping, schedule }
+}
 
-// Adds a finished bar, and returns the coarser bars that it finished. With periods there can be
-// two: the one that was open, and this bar's own. Bars have to come in order, and mustn't overlap.
-// One that's refused changes nothing.
+// Adds a finished bar, and returns the coarser bars that it finished. With periods or a schedule
+// there can be two: the one that was open, and this bar's own. Bars have to come in order, and
+// mustn't overlap. One that's refused changes nothing.
 pub fn Coarsener.add(edit self, bar: Bar) -> Finished fails Problem {
   claim never allocates
   claim if old @reached is some(time) and bar.start < time {
@@ -39,19 +44,34 @@ pub fn Coarsener.add(edit self, bar: Bar) -> Finished fails Problem {
   }
 
   claim if succeeds { result.size() <= 2 }
-  claim if succeeds and @grouping is :time(periods) {
+  claim if succeeds and @schedule is none and @grouping is :time(periods) {
     (@open is not none) == stop_within_a_period([bar], periods)
   }
 
   if @reached is some(time) and bar.start < time { fail :late(time) }
+  var passed = 0, window: Window? = none
+  if @schedule is some(schedule) {
+    passed = schedule.index_at(bar.start, from: @passed)
+    window = schedule.windows[passed]
+  }
+
+  in_group = if passed > @passed { 0 } else { @in_group }
   step = match @grouping {
-    :factor(factor) => add_to_group(@open, bar, factor - @in_group)
-    :time(periods) => add_to_period(@open, bar, periods)
+    :factor(factor) => if window is some(within) {
+      add_to_group_within(@open, bar, factor - in_group, within)
+    } else {
+      add_to_group(@open, bar, factor - in_group)
+    }
+    :time(periods) => add_to_period(@open, bar, periods, window)
   }
 
   @open = step.open
   @reached = bar.end
-  if @grouping is :factor(factor) { @in_group = (@in_group + 1) % factor }
+  @passed = passed
+  if @grouping is :factor(_) {
+    @in_group = if step.open is none { 0 } else { in_group + 1 }
+  }
+
   step.finished
 }
 
@@ -67,18 +87,42 @@ fn add_to_group(open: Bar?, bar: Bar, room: Int) -> Step fails Problem {
   if room == 1 { Step { finished: Finished { first: whole } } } else { Step { open: whole } }
 }
 
+// The same for a bar that starts in this window. A close can also end a group, which is then
+// partial if it has room left. If the open group is from an earlier window, the room is that of a
+// new one.
+fn add_to_group_within(open: Bar?, bar: Bar, room: Int, window: Window) -> Step fails Problem {
+  check_ends_by(bar, window.close)
+  var current = open, earlier: Bar? = none
+  if open is some(held) and held.start < window.open { earlier = current.take()?.as_partial() }
+  whole = joined(current, bar)
+  if room == 1 {
+    Step { finished: Finished { first: earlier, rest: :copies(whole, 1) } }
+  } else if bar.is_partial or bar.end == window.close {
+    Step { finished: Finished { first: earlier, rest: :copies(whole.as_partial(), 1) } }
+  } else {
+    Step { finished: Finished { first: earlier }, open: whole }
+  }
+}
+
 // A bar from a later period finishes the one that was open, and may reach the end of its own too.
-fn add_to_period(open: Bar?, bar: Bar, periods: Periods) -> Step fails Problem {
+fn add_to_period(open: Bar?, bar: Bar, periods: Periods, window: Window?) -> Step fails Problem {
   require if open is some(held) {
     held.start <= bar.start and is_in_order(held.summary, bar.start)
   }
 
   var current = open, earlier: Bar? = none
   if open is some(held) and held.end <= bar.start { earlier = current.take() }
-  whole = absorbed(current else periods.bar_at(bar.start), bar)
+  whole = absorbed(current else period_at(bar.start, periods, window), bar)
   if bar.end == whole.end {
     Step { finished: Finished { first: earlier, rest: :copies(whole, 1) } }
   } else {
     Step { finished: Finished { first: earlier }, open: whole }
   }
+}
+
+// Returns the empty bar of the period that a time is in, which is part of its window if it has one.
+fn period_at(time: Moment, periods: Periods, window: Window?) -> Bar fails Problem {
+  require if window is some(within) { within.open <= time < within.close }
+
+  if window is some(within) { within.bar_at(time, periods.length) } else { periods.bar_at(time) }
 }

@@ -166,9 +166,13 @@ pub fn coarsen_by_time(bars: [Bar], periods: Periods) -> Series fails Problem {
 fn absorbed(whole: Bar, bar: Bar) -> Bar fails Problem {
   require whole.start <= bar.start, is_in_order(whole.summary, bar.start)
 
-  // A bar can't be cut in two, since it no longer says which observations were on which side.
-  if bar.end > whole.end or bar.summary?.last_time == whole.end { fail :crosses(whole.end) }
+  check_ends_by(bar, whole.end)
   Bar { ..whole, summary: summary_of_both(whole, bar) }
+}
+
+// A bar can't be cut in two, since it no longer says which observations were on which side.
+fn check_ends_by(bar: Bar, boundary: Moment) fails Problem {
+  if bar.end > boundary or bar.summary?.last_time == boundary { fail :crosses(boundary) }
 }
 
 fn check_order(bars: [Bar]) fails Problem {

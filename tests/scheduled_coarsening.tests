@@ -1,0 +1,76 @@
+// Coarsening with a schedule.
+
+import bars { Bar, Coarsener, Grouping, Periods, Problem }
+import ./helpers { at, build, seen, show, show_each, three_windows }
+
+fn empty(start: Int, end: Int) -> Bar { Bar { start: at(start), end: at(end), summary: none } }
+
+// Six bars of 100, of which the second and the fifth are partial.
+fn volume_bars() -> List<Bar> {
+  observations = [seen(40, 10, 60), seen(50, 20, 70), seen(310, 30, 250), seen(400, 7, 100)]
+  build(:volume(100), observations, three_windows()).finished
+}
+
+test "a partial bar ends its group, and makes it partial" {
+  var coarsener = Coarsener(:factor(2), three_windows())
+  expect volume_bars().map(bar => show_each(coarsener.add(bar))) == [
+    [],
+    ["partial 40-50 10/20/10/20 x130"],
+    [],
+    ["310-310 30/30/30/30 x200"],
+    ["partial 310-310 30/30/30/30 x50"],
+    [],
+  ]
+
+  expect show(coarsener.open) == "400-400 7/7/7/7 x100"
+}
+
+test "a length of a day gives one bar for each window, which isn't partial" {
+  var coarsener = Coarsener(:time(Periods(24h)), three_windows())
+  returned = volume_bars().map(bar => coarsener.add(bar).list())
+  expect returned.map(days => days.map(day => show(day)))
+    == [[], [], ["30-180 10/20/10/20 x130"], [], [], ["300-400 30/30/30/30 x250"]]
+
+  expect returned[2][0].summary?.average() == 15
+  expect show(coarsener.open) == "400-450 7/7/7/7 x100"
+}
+
+test "a bar has to be within one window, and one from a later window ends the open group" {
+  var coarsener = Coarsener(:factor(2), three_windows())
+  expect coarsener.add(empty(170, 310)) fails Problem.crosses(at(180))
+  expect coarsener.add(empty(200, 260)) fails Problem.closed(at(200))
+  at_the_close = build(:count(2), [seen(170, 1, 1), seen(180, 1, 1)]).finished[0]
+  expect coarsener.add(at_the_close) fails Problem.crosses(at(180))
+
+  expect coarsener.add(empty(30, 90)).size() == 0
+  expect show_each(coarsener.add(empty(400, 450)))
+    == ["partial 30-90 empty", "partial 400-450 empty"]
+
+  expect coarsener.open is none
+}
+
+test "a full group that reaches the close isn't partial" {
+  var coarsener = Coarsener(:factor(2), three_windows())
+  _ = coarsener.add(empty(300, 360))
+  expect show_each(coarsener.add(empty(360, 400))) == ["300-400 empty"]
+}
+
+test "a bar crosses the end of its period, which may be the close" {
+  var coarsener = Coarsener(:time(Periods(2m)), three_windows())
+  expect coarsener.add(empty(140, 310)) fails Problem.crosses(at(150))
+  expect coarsener.add(empty(390, 410)) fails Problem.crosses(at(400))
+  expect coarsener.add(empty(180, 180)) fails Problem.closed(at(180))
+}
+
+test "a bar that's both late and in no window is refused as late" {
+  var coarsener = Coarsener(each(Grouping.factor(2), Grouping.time(Periods(1m))), three_windows())
+  _ = coarsener.add(empty(300, 310))
+  expect coarsener.add(empty(200, 210)) fails Problem.late(at(310))
+}
+
+test "a refused bar from a later window doesn't end the open group" {
+  var coarsener = Coarsener(:factor(2), three_windows())
+  _ = coarsener.add(empty(30, 90))
+  expect coarsener.add(empty(390, 410)) fails Problem.crosses(at(400))
+  expect show_each(coarsener.add(empty(90, 150))) == ["30-150 empty"]
+}
