@@ -41,26 +41,34 @@ pub fn combine(bars: [Bar]) -> Bar? fails Problem {
   whole
 }
 
-// Combines each `factor` bars into one. Any that are left over make the open bar.
-pub fn coarsen(bars: [Bar], factor: Positive) -> Series fails Problem {
-  claim if not are_in_order(bars) { fails :late(_) } else if fit_in_one(bars) { succeeds }
-  claim if fails problem { is_fault_of(problem, bars) }
+// Combines each `factor` bars into one. Any that are left over make the open bar. With a schedule,
+// a group also ends with a bar that's partial or reaches the close, or just before a bar from a
+// later window, and it's then partial if it has too few bars.
+pub fn coarsen(bars: [Bar], factor: Positive, schedule: Schedule? = none) -> Series fails Problem {
+  claim if not are_in_order(bars) {
+    fails :late(_)
+  } else if schedule is none and fit_in_one(bars) {
+    succeeds
+  }
+
+  claim if schedule is none and fails problem { is_fault_of(problem, bars) }
   claim if succeeds { result.quantity() == total_quantity(bars) }
-  claim if succeeds { result.finished.size == bars.size / factor }
-  claim if succeeds {
+  claim if schedule is none and succeeds { result.finished.size == bars.size / factor }
+  claim if schedule is none and succeeds {
     (every at, whole in result.finished { spans(whole, bars[at * factor..(at + 1) * factor]) })
       and spans(result.open, bars[result.finished.size * factor..])
   }
 
-  claim if succeeds {
+  claim if schedule is none and succeeds {
     coarsen_to(bars, :factor(factor), result.finished, result.open)
   }
 
-  claim if fails problem {
+  claim if schedule is none and fails problem {
     if are_in_order(bars) { coarsened(bars, :factor(factor)) fails problem }
   }
 
   check_order(bars)
+  if schedule is not none { return through_a_coarsener(bars, :factor(factor), schedule) }
   var finished = List<Bar>(), open: Bar? = none
   for at, bar in bars {
     invariant if open is some(whole) { at > 0 and whole.end == bars[at - 1].end }
@@ -92,39 +100,42 @@ pub fn coarsen(bars: [Bar], factor: Positive) -> Series fails Problem {
 // Combines the bars in each period into a time bar, such as minutes into hours. The last period is
 // open unless its bars reach its end. A period that has no bars at all, not even empty ones, is
 // left out, since nothing says what happened in it. One that has only some of its bars sums up just
-// those, so use a Coarsener for bars that come a few at a time.
-pub fn coarsen_by_time(bars: [Bar], periods: Periods) -> Series fails Problem {
+// those, so use a Coarsener for bars that come a few at a time. With a schedule, the periods are
+// counted from each window's opening, as a builder's are.
+pub fn coarsen_by_time(bars: [Bar], periods: Periods, schedule: Schedule? = none) -> Series
+    fails Problem {
   claim if not are_in_order(bars) {
     fails :late(_)
-  } else if any bar in bars { not is_in_one_period(bar, periods) } {
+  } else if schedule is none and any bar in bars { not is_in_one_period(bar, periods) } {
     fails
-  } else if fit_in_one(bars) {
+  } else if schedule is none and fit_in_one(bars) {
     succeeds
   }
 
-  claim if fails problem {
+  claim if schedule is none and fails problem {
     is_fault_of(problem, bars) or is_misfit_of(problem, bars, periods)
   }
 
   claim if succeeds { result.quantity() == total_quantity(bars) }
-  claim if succeeds {
+  claim if schedule is none and succeeds {
     every bar in result.finished { periods.has(bar) }
   }
 
-  claim if succeeds { result.groups(bars, periods) }
-  claim if succeeds {
+  claim if schedule is none and succeeds { result.groups(bars, periods) }
+  claim if schedule is none and succeeds {
     (result.open is not none) == stop_within_a_period(bars, periods)
   }
 
-  claim if succeeds {
+  claim if schedule is none and succeeds {
     coarsen_to(bars, :time(periods), result.finished, result.open)
   }
 
-  claim if fails problem {
+  claim if schedule is none and fails problem {
     if are_in_order(bars) { coarsened(bars, :time(periods)) fails problem }
   }
 
   check_order(bars)
+  if schedule is not none { return through_a_coarsener(bars, :time(periods), schedule) }
   var finished = List<Bar>(), open: Bar? = none
   for at, bar in bars {
     invariant total_quantity(finished) + quantity_of(open) == total_quantity(bars[..at])
@@ -160,6 +171,17 @@ pub fn coarsen_by_time(bars: [Bar], periods: Periods) -> Series fails Problem {
   }
 
   Series { finished, open }
+}
+
+// Without a schedule the whole-list calls have loops of their own, which are faster than this.
+fn through_a_coarsener(bars: [Bar], grouping: Grouping, schedule: Schedule?) -> Series
+    fails Problem {
+  var coarsener = Coarsener(grouping, schedule), finished = List<Bar>()
+  for bar in bars {
+    for whole in coarsener.add(bar) { finished.push(whole) }
+  }
+
+  Series { finished, open: coarsener.open }
 }
 
 // Adds a finer bar to the time bar of the period that it starts in.

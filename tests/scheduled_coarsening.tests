@@ -1,7 +1,7 @@
 // Coarsening with a schedule.
 
-import bars { Bar, Coarsener, Grouping, Periods, Problem }
-import ./helpers { at, build, seen, show, show_each, three_windows }
+import bars { Bar, Coarsener, Grouping, Periods, Problem, coarsen, coarsen_by_time }
+import ./helpers { at, build, seen, show, show_each, shown, three_windows }
 
 fn empty(start: Int, end: Int) -> Bar { Bar { start: at(start), end: at(end), summary: none } }
 
@@ -73,4 +73,22 @@ test "a refused bar from a later window doesn't end the open group" {
   _ = coarsener.add(empty(30, 90))
   expect coarsener.add(empty(390, 410)) fails Problem.crosses(at(400))
   expect show_each(coarsener.add(empty(90, 150))) == ["30-150 empty"]
+}
+
+test "a window's short last bar is partial in a group, but not as a period" {
+  observations = [seen(40, 10, 1), seen(179, 12, 2), seen(370, 20, 3)]
+  minutes = build(:time(Periods(1m)), observations, three_windows()).finished
+  expect shown(coarsen_by_time(minutes, Periods(2m), three_windows()))
+    == ["30-150 10/10/10/10 x1", "150-180 12/12/12/12 x2", "open: 300-400 empty"]
+
+  expect shown(coarsen(minutes, 2, three_windows()))
+    == ["30-150 10/10/10/10 x1", "partial 150-180 12/12/12/12 x2", "open: 300-360 empty"]
+}
+
+test "a list is refused for a bar in no window, but first for any that's late" {
+  bars = [empty(200, 210), empty(300, 310), empty(305, 320)]
+  expect coarsen(bars[..2], 2, three_windows()) fails Problem.closed(at(200))
+  expect coarsen_by_time(bars[..2], Periods(1m), three_windows()) fails Problem.closed(at(200))
+  expect coarsen(bars, 2, three_windows()) fails Problem.late(at(310))
+  expect coarsen_by_time(bars, Periods(1m), three_windows()) fails Problem.late(at(310))
 }
