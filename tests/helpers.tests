@@ -58,6 +58,34 @@ pub fn observations_of(moves: [Move]) -> List<Observation> {
   observations
 }
 
+// A window, and the wait before it. They're often short, so that one call passes several.
+pub data Shift { wait: Int where -3 <= it <= 6, length: Int where 1 <= it <= 14 }
+
+pub fn schedule_from(shifts: [Shift]) -> Schedule {
+  var close = -20, seconds = List<(Int, Int)>()
+  for shift in shifts {
+    open = close + max(shift.wait, 0)  // So many windows touch.
+    close = open + shift.length
+    seconds.push((open, close))
+  }
+
+  schedule_of(seconds)
+}
+
+// Returns every period of every window, as an empty bar.
+pub fn periods_of(schedule: Schedule, length: Duration) -> List<Bar> {
+  var periods = List<Bar>()
+  for window in schedule.windows {
+    var start = window.open
+    while start < window.close {
+      periods.push(Bar { start, end: min(start + length, window.close), summary: none })
+      start += length
+    }
+  }
+
+  periods
+}
+
 // The part of an observation that's in one bar.
 pub data Piece { time: Moment, value: Int, quantity: Int, is_first: Bool = true }
 

@@ -1,5 +1,5 @@
-import bars { Problem }
-import ./helpers { at, schedule_of }
+import bars { Builder, Coarsener, Grouping, Periods, Problem, Rule }
+import ./helpers { at, schedule_of, seen }
 
 test "a list is refused at its first bad window" {
   expect schedule_of([(30, 180), (179, 200), (500, 500)]) fails Problem.bad_window(1)
@@ -12,4 +12,25 @@ test "windows may touch and differ in length, and there may be none" {
   windows = schedule_of([(30, 180), (300, 400), (400, 450)]).windows
   expect windows.map(window => window.close) == [at(180), at(400), at(450)]
   expect schedule_of([]).windows.is_empty()
+}
+
+test "no call's time grows with the windows that it doesn't pass" {
+  // If each call went through the schedule, this would take some 10^10 steps.
+  size = 100_000
+  schedule = schedule_of(List.filled_by(size, i => (i * 10, i * 10 + 5)))
+  (rule, grouping) =
+    each((Rule.time(Periods(2s)), Grouping.time(Periods(1m))), (Rule.volume(2), Grouping.factor(2)))
+
+  var builder = Builder(rule, schedule), coarsener = Coarsener(grouping, schedule), total = 0
+  for i in 0..size {
+    expect builder.add(seen(size * 10, 1, 1)) fails :closed(_)
+    _ = builder.add(seen(i * 10, 1, 1))
+    finished = builder.advance(at(i * 10 + 5))
+    expect finished.size() > 0
+    for bar in finished {
+      for whole in coarsener.add(bar) { total += whole.quantity() }
+    }
+  }
+
+  expect total == size
 }
