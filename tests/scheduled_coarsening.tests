@@ -1,7 +1,13 @@
 // Coarsening with a schedule.
 
-import bars { Bar, Coarsener, Grouping, Periods, Problem, coarsen, coarsen_by_time }
-import ./helpers { at, build, seen, show, show_each, shown, three_windows }
+import bars {
+  Bar, Builder, Coarsener, Grouping, Observation, Periods, Problem, Rule, Schedule, coarsen,
+  coarsen_by_time,
+}
+import ./helpers {
+  Few, Move, Shift, at, build, observations_of, schedule_from, seen, show, show_each, shown,
+  three_windows,
+}
 
 fn empty(start: Int, end: Int) -> Bar { Bar { start: at(start), end: at(end), summary: none } }
 
@@ -91,4 +97,40 @@ test "a list is refused for a bar in no window, but first for any that's late" {
   expect coarsen_by_time(bars[..2], Periods(1m), three_windows()) fails Problem.closed(at(200))
   expect coarsen(bars, 2, three_windows()) fails Problem.late(at(310))
   expect coarsen_by_time(bars, Periods(1m), three_windows()) fails Problem.late(at(310))
+}
+
+test "coarsening gives the bars that a builder makes at the coarser size, marks included" (
+  shifts: List<Shift>,
+  moves: List<Move>,
+  size: Few,
+  factor: Few,
+) {
+  schedule = schedule_from(shifts)
+  observations = observations_of(moves)
+  longer = Periods(size * factor * 1s)
+  (fine, coarse, grouping) = each(
+    (Rule.count(size), Rule.count(size * factor), Grouping.factor(factor)),
+    (Rule.volume(size), Rule.volume(size * factor), Grouping.factor(factor)),
+    (Rule.time(Periods(size * 1s)), Rule.time(longer), Grouping.time(longer)),
+    (Rule.time(Periods(size * 1s)), Rule.time(Periods(24h)), Grouping.time(Periods(24h))),
+  )
+
+  var coarsener = Coarsener(grouping, schedule), made = List<Bar>()
+  for bar in to_the_last_close(fine, observations, schedule) {
+    made.append(coarsener.add(bar).list())
+  }
+
+  // A coarsener has no clock, so it may not know that the close has ended its last group.
+  if coarsener.open is some(bar) { made.push(Bar { ..bar, is_partial: true }) }
+  expect made == to_the_last_close(coarse, observations, schedule)
+}
+
+fn to_the_last_close(rule: Rule, observations: [Observation], schedule: Schedule) -> List<Bar> {
+  var builder = Builder(rule, schedule), bars = List<Bar>()
+  for observation in observations {
+    bars.append((builder.add(observation) catch :closed(_) { continue }).list())
+  }
+
+  if schedule.windows.last() is some(last) { bars.append(builder.advance(last.close).list()) }
+  bars
 }
