@@ -138,7 +138,7 @@ spec fn Rule.has_period_for(self, time: Moment) -> Bool {
   if self is :time(periods) { periods.can_cover(time) }
 }
 
-// What a call leads to. A builder or a coarsener only changes once all of this has been worked out.
+// What a call leads to. A builder only changes once all of this has been worked out.
 data Step { finished: Finished = Finished {}, open: Bar? = none }
 
 fn add_by_rule(open: Bar?, observation: Observation, rule: Rule) -> Step fails Problem {

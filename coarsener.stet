@@ -55,24 +55,14 @@ pub fn Coarsener.add(edit self, bar: Bar) -> Finished fails Problem {
     window = schedule.windows[passed]
   }
 
-  in_group = if passed > @passed { 0 } else { @in_group }
-  step = match @grouping {
-    :factor(factor) => if window is some(within) {
-      add_to_group_within(@open, bar, factor - in_group, within)
-    } else {
-      add_to_group(@open, bar, factor - in_group)
-    }
-    :time(periods) => add_to_period(@open, bar, periods, window)
+  finished = match @grouping {
+    :factor(factor) => add_to_group(edit @open, edit @in_group, bar, factor, window)
+    :time(periods) => add_to_period(edit @open, bar, periods, window)
   }
 
-  @open = step.open
   @reached = bar.end
   @passed = passed
-  if @grouping is :factor(_) {
-    @in_group = if step.open is none { 0 } else { in_group + 1 }
-  }
-
-  step.finished
+  finished
 }
 
 // Whether a coarsener is at the place in its series that these bars would bring it to.
@@ -81,43 +71,60 @@ pub spec fn Coarsener.is_after(self, bars: [Bar]) -> Bool {
     and if @grouping is :factor(factor) { @in_group == bars.size % factor }
 }
 
-// The group has room for this many more bars.
-fn add_to_group(open: Bar?, bar: Bar, room: Int) -> Step fails Problem {
-  whole = joined(open, bar)
-  if room == 1 { Step { finished: Finished { first: whole } } } else { Step { open: whole } }
-}
-
-// The same for a bar that starts in this window. A close can also end a group, which is then
-// partial if it has room left. If the open group is from an earlier window, the room is that of a
-// new one.
-fn add_to_group_within(open: Bar?, bar: Bar, room: Int, window: Window) -> Step fails Problem {
-  check_ends_by(bar, window.close)
-  var current = open, earlier: Bar? = none
-  if open is some(held) and held.start < window.open { earlier = current.take()?.as_partial() }
-  whole = joined(current, bar)
-  if room == 1 {
-    Step { finished: Finished { first: earlier, rest: :copies(whole, 1) } }
-  } else if bar.is_partial or bar.end == window.close {
-    Step { finished: Finished { first: earlier, rest: :copies(whole.as_partial(), 1) } }
+// The open bar is edited in place, which is much faster than replacing it. So here and with
+// periods, all that can fail comes before the first change.
+//
+// If the bar has a window, a close can end the open group before it, or its own group with it.
+fn add_to_group(
+  edit open: Bar?,
+  edit size: NonNegative,
+  bar: Bar,
+  factor: Positive,
+  window: Window?,
+) -> Finished fails Problem {
+  if window is some(within) { check_ends_by(bar, within.close) }
+  var finished = Finished {}
+  if edit open is some(whole) and not (window is some(within) and whole.start < within.open) {
+    whole.join(bar)
+    size += 1
   } else {
-    Step { finished: Finished { first: earlier }, open: whole }
+    if open is some(earlier) { finished.first = earlier.as_partial() }
+    open = bar
+    size = 1
   }
+
+  is_at_close = window is some(within) and (bar.is_partial or bar.end == within.close)
+  if (size == factor or is_at_close) and open is some(whole) {
+    finished.rest = :copies(if size < factor { whole.as_partial() } else { whole }, 1)
+    open = none
+    size = 0
+  }
+
+  finished
 }
 
 // A bar from a later period finishes the one that was open, and may reach the end of its own too.
-fn add_to_period(open: Bar?, bar: Bar, periods: Periods, window: Window?) -> Step fails Problem {
+fn add_to_period(edit open: Bar?, bar: Bar, periods: Periods, window: Window?) -> Finished
+    fails Problem {
   require if open is some(held) {
     held.start <= bar.start and is_in_order(held.summary, bar.start)
   }
 
-  var current = open, earlier: Bar? = none
-  if open is some(held) and held.end <= bar.start { earlier = current.take() }
-  whole = absorbed(current else period_at(bar.start, periods, window), bar)
-  if bar.end == whole.end {
-    Step { finished: Finished { first: earlier, rest: :copies(whole, 1) } }
+  var finished = Finished {}
+  if edit open is some(whole) and bar.start < whole.end {
+    whole.absorb(bar)
   } else {
-    Step { finished: Finished { first: earlier }, open: whole }
+    whole = absorbed(period_at(bar.start, periods, window), bar)
+    finished.first = open
+    open = whole
   }
+
+  if open is some(whole) and bar.end == whole.end {
+    finished.rest = :copies(whole, 1)
+    open = none
+  }
+
+  finished
 }
 
 // Returns the empty bar of the period that a time is in, which is part of its window if it has one.

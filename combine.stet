@@ -35,7 +35,8 @@ pub fn combine(bars: [Bar]) -> Bar? fails Problem {
     invariant quantity_of(whole) == total_quantity(bars[..at])
 
     proof a_prefix_fits(bars, at + 1)
-    whole = joined(whole, bar)
+    bars.prefetch(at + 32)  // A long list is read no faster than memory supplies it.
+    if edit whole is some(held) { held.join(bar) } else { whole = bar }
   }
 
   whole
@@ -160,13 +161,19 @@ pub fn coarsen_by_time(bars: [Bar], periods: Periods, schedule: Schedule? = none
       open = none
     }
 
-    whole = absorbed(open else periods.bar_at(bar.start), bar)
-    proof one_more_is_gathered(finished, open, whole, bars, at)
-    if bar.end == whole.end {
-      finished.push(whole)
-      open = none
+    spec before = open
+    if edit open is some(whole) {
+      whole.absorb(bar)
     } else {
-      open = whole
+      open = absorbed(periods.bar_at(bar.start), bar)
+    }
+
+    if open is some(whole) {
+      proof one_more_is_gathered(finished, before, whole, bars, at)
+      if bar.end == whole.end {
+        finished.push(whole)
+        open = none
+      }
     }
   }
 
@@ -192,6 +199,14 @@ fn absorbed(whole: Bar, bar: Bar) -> Bar fails Problem {
   Bar { ..whole, summary: summary_of_both(whole, bar) }
 }
 
+// The same in place. Each is the faster where it's used.
+fn Bar.absorb(edit self, bar: Bar) fails Problem {
+  require @start <= bar.start, is_in_order(@summary, bar.start)
+
+  check_ends_by(bar, @end)
+  @summary = summary_of_both(self, bar)
+}
+
 // A bar can't be cut in two, since it no longer says which observations were on which side.
 fn check_ends_by(bar: Bar, boundary: Moment) fails Problem {
   if bar.end > boundary or bar.summary?.last_time == boundary { fail :crosses(boundary) }
@@ -207,14 +222,18 @@ fn check_order(bars: [Bar]) fails Problem {
 }
 
 fn joined(earlier: Bar?, later: Bar) -> Bar fails Problem {
-  bar = earlier else return later
-  if later.start < bar.end { fail :late(bar.end) }
-  Bar {
-    start: bar.start,
-    end: later.end,
-    summary: summary_of_both(bar, later),
-    is_partial: bar.is_partial or later.is_partial,
-  }
+  var bar = earlier else return later
+  bar.join(later)
+  bar
+}
+
+// This edits the bar in place, since copying it would take longer than all the rest.
+fn Bar.join(edit self, later: Bar) fails Problem {
+  if later.start < @end { fail :late(@end) }
+  summary = summary_of_both(self, later)
+  @end = later.end
+  @summary = summary
+  @is_partial = @is_partial or later.is_partial
 }
 
 fn summary_of_both(earlier: Bar, later: Bar) -> Summary? fails Problem {

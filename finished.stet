@@ -36,7 +36,7 @@ pub Finished is Iterator {
       (old self).quantity() == 0 and @quantity() == 0
     }
 
-    if @first.take() is some(bar) { return bar }
+    if @first is not none { return @first.take() }
     if edit @rest is :lull(lull) { return lull.next() }
     match @rest {
       :copies(bar, left) if left > 0 => {
