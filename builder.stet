@@ -22,7 +22,22 @@ pub type Builder {
   claim if @rule is :volume(target) { quantity_of(@open) < target }
   claim if @rule is :range(limit) and @open?.summary is some(seen) { seen.high - seen.low <= limit }
   claim if @rule is :time(periods) and @open is some(bar) {
-    periods.has(bar) and @reached is some(time) and bar.start <= time < bar.end
+    (@schedule is not none or periods.has(bar))
+      and @reached is some(time)
+      and bar.start <= time < bar.end
+  }
+
+  claim if @open is some(bar) { not bar.is_partial }
+  claim if @schedule is some(schedule) { schedule.has_passed(@passed, @reached) }
+  claim if @schedule is some(schedule) and @open is some(bar) {
+    @has_begun
+      and schedule.windows.get(@passed) is some(window)
+      and window.holds(bar)
+      and if @rule is :time(periods) { window.has_period(bar, periods.length) }
+  }
+
+  claim if @rule is :time(_) and @schedule is some(schedule) and @open is none {
+    @reached == schedule.windows[..@passed].last()?.close
   }
 
 // With a schedule, each bar is kept within one of its windows, and periods are counted from each
@@ -37,7 +52,9 @@ pub fn Builder.add(edit self, observation: Observation) -> Finished fails Proble
   claim never allocates
   claim if (old self).is_late(observation) {
     fails :late(time) and time == old @reached
-  } else if not @rule.has_period_for(observation.time) {
+  } else if @schedule is some(schedule) and not schedule.covers(observation.time) {
+    fails :closed(time) and time == observation.time
+  } else if not @has_period_for(observation.time) {
     fails :time_out_of_range
   } else if not (old self).has_room(observation) {
     fails :too_large
@@ -51,6 +68,11 @@ pub fn Builder.add(edit self, observation: Observation) -> Finished fails Proble
   }
 
   claim if succeeds and @rule is :volume(target) { result.each_holds(target) }
+  claim if succeeds and @schedule is some(schedule) { result.lies_within(schedule) }
+  claim if succeeds and result.has_partial() {
+    @rule is not :time(_) and (old self).has_close_by(observation.time)
+  }
+
   claim if succeeds and @rule is :time(_) {
     @open is some(bar) and not bar.is_empty() and bar.start <= observation.time < bar.end
   }
@@ -80,7 +102,7 @@ pub fn Builder.add(edit self, observation: Observation) -> Finished fails Proble
 // partial one. Under any rule, what's before a close that it has reached is late.
 pub fn Builder.advance(edit self, now: Moment) -> Finished fails Problem {
   claim never allocates
-  claim if @rule.has_period_for(now) or (old @open is some(bar) and now < bar.end) {
+  claim if @has_period_for(now) or (old @open is some(bar) and now < bar.end) {
     succeeds
   } else {
     fails :time_out_of_range
@@ -91,10 +113,19 @@ pub fn Builder.advance(edit self, now: Moment) -> Finished fails Problem {
     result.quantity() + quantity_of(@open) == quantity_of(old @open)
   }
 
-  claim if succeeds and @rule is :time(_) { @open is some(bar) and now < bar.end }
-  claim if @rule is not :time(_) or (old @open is some(bar) and now < bar.end) {
-    succeeds and result.size() == 0 and identical(self, old self)
-  } else if succeeds {
+  claim if succeeds and @rule is :volume(target) { result.each_holds(target) }
+  claim if succeeds and @schedule is some(schedule) { result.lies_within(schedule) }
+  claim if succeeds and result.has_partial() {
+    @rule is not :time(_) and (old self).has_close_by(now)
+  }
+
+  claim if succeeds and @rule is :time(_) and @schedule is none {
+    @open is some(bar) and now < bar.end
+  }
+
+  claim if (old self).is_unmoved_by(now) {
+    succeeds and result.bars_left() == 0 and identical(self, old self)
+  } else if succeeds and @schedule is none {
     @open is some(next) and next.is_empty() and next.start <= now and @reached == next.start
   }
 
@@ -124,6 +155,7 @@ pub spec fn Builder.is_late(self, observation: Observation) -> Bool {
 pub spec fn Builder.has_room(self, observation: Observation) -> Bool {
   bar = @open else return true
   seen = bar.summary else return true
+  if @has_close_by(observation.time) { return true }
   can_count = seen.count < Int.max_value()
   can_join = can_count and seen.quantity + observation.quantity <= Int.max_value()
   match @rule {
@@ -134,8 +166,20 @@ pub spec fn Builder.has_room(self, observation: Observation) -> Bool {
   }
 }
 
-spec fn Rule.has_period_for(self, time: Moment) -> Bool {
-  if self is :time(periods) { periods.can_cover(time) }
+spec fn Builder.has_period_for(self, time: Moment) -> Bool {
+  if @schedule is none and @rule is :time(periods) { periods.can_cover(time) }
+}
+
+// Whether a window closes after the time that the series has reached, and by this one.
+pub spec fn Builder.has_close_by(self, time: Moment) -> Bool {
+  schedule = @schedule else return false
+  any window in schedule.windows {
+    window.close <= time and if @reached is some(reached) { reached < window.close }
+  }
+}
+
+pub spec fn Builder.is_unmoved_by(self, now: Moment) -> Bool {
+  if @rule is :time(_) { @open is some(bar) and now < bar.end } else { not @has_close_by(now) }
 }
 
 // What a call leads to. A builder only changes once all of this has been worked out.
@@ -143,6 +187,11 @@ data Step { finished: Finished = Finished {}, open: Bar? = none }
 
 fn add_by_rule(open: Bar?, observation: Observation, rule: Rule) -> Step fails Problem {
   require is_in_order(open?.summary, observation.time)
+  proved require if open is some(bar) and rule is :time(periods) {
+    bar.start <= observation.time and (periods.has(bar) or observation.time < bar.end)
+  }
+
+  proved require if rule is :volume(target) { quantity_of(open) < target }
 
   match rule {
     :time(periods) => add_by_time(open, observation, periods)
@@ -154,7 +203,9 @@ fn add_by_rule(open: Bar?, observation: Observation, rule: Rule) -> Step fails P
 
 fn add_by_time(open: Bar?, observation: Observation, periods: Periods) -> Step fails Problem {
   require is_in_order(open?.summary, observation.time)
-  proved require if open is some(bar) { periods.has(bar) and bar.start <= observation.time }
+  proved require if open is some(bar) {
+    bar.start <= observation.time and (periods.has(bar) or observation.time < bar.end)
+  }
 
   incoming = Summary.of_one(observation)
   if open is some(bar) and observation.time < bar.end {

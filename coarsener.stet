@@ -16,12 +16,26 @@ pub type Coarsener {
   in_group: NonNegative = 0,             // With a factor, how many finer bars the open one has.
   passed: Size = 0,                      // How many windows are before the last bar's.
 }
-  claim if @grouping is :factor(factor) { @in_group < factor }
+  claim if @grouping is :factor(factor) {
+    @in_group < factor and (@in_group == 0) == (@open is none)
+  }
   claim if @grouping is :time(periods) and @open is some(whole) {
     (@schedule is not none or periods.has(whole))
       and @reached is some(time)
       and whole.start <= time < whole.end
       and is_in_order(whole.summary, time)
+  }
+
+  claim if @schedule is some(schedule) {
+    if @reached is some(time) {
+      @passed < schedule.windows.size and schedule.windows[@passed].open <= time
+    } else {
+      @passed == 0
+    }
+  }
+
+  claim if @schedule is some(schedule) and @open is some(whole) {
+    schedule.windows.get(@passed) is some(window) and window.holds(whole)
   }
 
 // With a schedule, each bar is kept within one of its windows, as a builder's is.
@@ -44,6 +58,7 @@ pub fn Coarsener.add(edit self, bar: Bar) -> Finished fails Problem {
   }
 
   claim if succeeds { result.size() <= 2 }
+  claim if succeeds and @schedule is some(schedule) { result.lies_within(schedule) }
   claim if succeeds and @schedule is none and @grouping is :time(periods) {
     (@open is not none) == stop_within_a_period([bar], periods)
   }
@@ -68,7 +83,13 @@ pub fn Coarsener.add(edit self, bar: Bar) -> Finished fails Problem {
 // Whether a coarsener is at the place in its series that these bars would bring it to.
 pub spec fn Coarsener.is_after(self, bars: [Bar]) -> Bool {
   @reached == bars.last()?.end
-    and if @grouping is :factor(factor) { @in_group == bars.size % factor }
+    and if @grouping is :factor(factor) {
+      if @schedule is none {
+        @in_group == bars.size % factor
+      } else {
+        coarsened(bars, @grouping, @schedule) returns made and made.in_group == @in_group
+      }
+    }
 }
 
 // The open bar is edited in place, which is much faster than replacing it. So here and with
@@ -82,6 +103,8 @@ fn add_to_group(
   factor: Positive,
   window: Window?,
 ) -> Finished fails Problem {
+  require size < factor
+
   if window is some(within) { check_ends_by(bar, within.close) }
   var finished = Finished {}
   if edit open is some(whole) and not (window is some(within) and whole.start < within.open) {
@@ -109,6 +132,8 @@ fn add_to_period(edit open: Bar?, bar: Bar, periods: Periods, window: Window?) -
   require if open is some(held) {
     held.start <= bar.start and is_in_order(held.summary, bar.start)
   }
+
+  require if window is some(within) { within.open <= bar.start < within.close }
 
   var finished = Finished {}
   if edit open is some(whole) and bar.start < whole.end {

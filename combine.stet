@@ -52,20 +52,24 @@ pub fn coarsen(bars: [Bar], factor: Positive, schedule: Schedule? = none) -> Ser
     succeeds
   }
 
-  claim if schedule is none and fails problem { is_fault_of(problem, bars) }
+  claim if fails problem {
+    is_fault_of(problem, bars) or (schedule is not none and are_in_order(bars))
+  }
+
   claim if succeeds { result.quantity() == total_quantity(bars) }
+  claim if succeeds and schedule is some(hours) { result.lies_within(hours) }
   claim if schedule is none and succeeds { result.finished.size == bars.size / factor }
   claim if schedule is none and succeeds {
     (every at, whole in result.finished { spans(whole, bars[at * factor..(at + 1) * factor]) })
       and spans(result.open, bars[result.finished.size * factor..])
   }
 
-  claim if schedule is none and succeeds {
-    coarsen_to(bars, :factor(factor), result.finished, result.open)
+  claim if succeeds {
+    coarsen_to(bars, :factor(factor), schedule, result.finished, result.open)
   }
 
-  claim if schedule is none and fails problem {
-    if are_in_order(bars) { coarsened(bars, :factor(factor)) fails problem }
+  claim if fails problem {
+    if are_in_order(bars) { coarsened(bars, :factor(factor), schedule) fails problem }
   }
 
   check_order(bars)
@@ -78,10 +82,10 @@ pub fn coarsen(bars: [Bar], factor: Positive, schedule: Schedule? = none) -> Ser
     invariant finished.size == at / factor
     invariant every i, whole in finished { spans(whole, bars[i * factor..(i + 1) * factor]) }
     invariant spans(open, bars[finished.size * factor..at])
-    invariant coarsen_to(bars[..at], :factor(factor), finished, open)
+    invariant coarsen_to(bars[..at], :factor(factor), none, finished, open)
 
     proof a_prefix_fits(bars, at + 1)
-    proof a_refusal_is_final(bars, at + 1, :factor(factor))
+    proof a_refusal_is_final(bars, at + 1, :factor(factor), none)
     whole = joined(open, bar)
     spec from = finished.size * factor
     prove bars[from..at + 1] == bars[from..at] + [bar]
@@ -113,11 +117,13 @@ pub fn coarsen_by_time(bars: [Bar], periods: Periods, schedule: Schedule? = none
     succeeds
   }
 
-  claim if schedule is none and fails problem {
-    is_fault_of(problem, bars) or is_misfit_of(problem, bars, periods)
+  claim if fails problem {
+    is_fault_of(problem, bars)
+      or if schedule is none { is_misfit_of(problem, bars, periods) } else { are_in_order(bars) }
   }
 
   claim if succeeds { result.quantity() == total_quantity(bars) }
+  claim if succeeds and schedule is some(hours) { result.lies_within(hours) }
   claim if schedule is none and succeeds {
     every bar in result.finished { periods.has(bar) }
   }
@@ -127,12 +133,12 @@ pub fn coarsen_by_time(bars: [Bar], periods: Periods, schedule: Schedule? = none
     (result.open is not none) == stop_within_a_period(bars, periods)
   }
 
-  claim if schedule is none and succeeds {
-    coarsen_to(bars, :time(periods), result.finished, result.open)
+  claim if succeeds {
+    coarsen_to(bars, :time(periods), schedule, result.finished, result.open)
   }
 
-  claim if schedule is none and fails problem {
-    if are_in_order(bars) { coarsened(bars, :time(periods)) fails problem }
+  claim if fails problem {
+    if are_in_order(bars) { coarsened(bars, :time(periods), schedule) fails problem }
   }
 
   check_order(bars)
@@ -152,16 +158,20 @@ pub fn coarsen_by_time(bars: [Bar], periods: Periods, schedule: Schedule? = none
     invariant every done in finished { at > 0 and done.end <= bars[at - 1].end }
     invariant Series { finished, open }.groups(bars[..at], periods)
     invariant (open is not none) == stop_within_a_period(bars[..at], periods)
-    invariant coarsen_to(bars[..at], :time(periods), finished, open)
+    invariant coarsen_to(bars[..at], :time(periods), none, finished, open)
 
     proof a_prefix_fits(bars, at + 1)
-    proof a_refusal_is_final(bars, at + 1, :time(periods))
+    proof a_refusal_is_final(bars, at + 1, :time(periods), none)
     if open is some(whole) and whole.end <= bar.start {
       finished.push(whole)
       open = none
     }
 
     spec before = open
+    prove if before is none {
+      every done in bars[..at] { done.start.micros() < periods.start_micros(bar.start) }
+    }
+
     if edit open is some(whole) {
       whole.absorb(bar)
     } else {
@@ -183,9 +193,29 @@ pub fn coarsen_by_time(bars: [Bar], periods: Periods, schedule: Schedule? = none
 // Without a schedule the whole-list calls have loops of their own, which are faster than this.
 fn through_a_coarsener(bars: [Bar], grouping: Grouping, schedule: Schedule?) -> Series
     fails Problem {
+  claim if succeeds { result.quantity() == total_quantity(bars) }
+  claim if succeeds {
+    coarsen_to(bars, grouping, schedule, result.finished, result.open)
+  }
+
+  claim if fails problem { coarsened(bars, grouping, schedule) fails problem }
+  claim if succeeds and schedule is some(hours) { result.lies_within(hours) }
+
   var coarsener = Coarsener(grouping, schedule), finished = List<Bar>()
-  for bar in bars {
-    for whole in coarsener.add(bar) { finished.push(whole) }
+  for at, bar in bars {
+    invariant coarsener.grouping == grouping and identical(coarsener.schedule, schedule)
+    invariant coarsener.is_after(bars[..at])
+    invariant finished.size + Int(coarsener.open is not none) <= at
+    invariant coarsen_to(bars[..at], grouping, schedule, finished, coarsener.open)
+    invariant total_quantity(finished) + quantity_of(coarsener.open) == total_quantity(bars[..at])
+    invariant if schedule is some(hours) {
+      every whole in finished { hours.holds(whole) }
+    }
+
+    proof a_refusal_is_final(bars, at + 1, grouping, schedule)
+    var made = coarsener.add(bar)  // There are at most two.
+    if made.next() is some(whole) { finished.push(whole) }
+    if made.next() is some(whole) { finished.push(whole) }
   }
 
   Series { finished, open: coarsener.open }

@@ -21,15 +21,21 @@ data Gap { start: Moment, end: Moment, length: Length } where start <= end
 
 // The same in a schedule: a gap in one window, and then all that's before `until` in the windows
 // from `upcoming` on.
-data Lull { gap: Gap, schedule: Schedule, upcoming: Size, until: Moment }
+type Lull { gap: Gap, schedule: Schedule, upcoming: Size, until: Moment }
+  claim @upcoming <= @schedule.windows.size
+  claim if @gap.start < @gap.end {
+    @schedule.windows.get(@upcoming - 1) is some(window)
+      and window.open <= @gap.start
+      and @gap.end <= window.close
+  }
 
 // It leaves room to count the bar that comes before the run.
 type RunLength = Int where 0 <= it < Int.max_value()
 
 pub Finished is Iterator {
   fn next(edit self) -> Bar? {
-    claim (result is none) == ((old self).size() == 0)
-    claim @size() == max((old self).size() - 1, 0)
+    claim (result is none) == ((old self).bars_left() == 0)
+    claim @bars_left() == max((old self).bars_left() - 1, 0)
     claim if result is some(bar) {
       bar.quantity() + @quantity() == (old self).quantity()
     } else {
@@ -59,6 +65,9 @@ pub Finished is Iterator {
 }
 
 fn Lull.next(edit self) -> Bar? {
+  claim (result is none) == ((old self).bars_left() == 0)
+  claim @bars_left() == max((old self).bars_left() - 1, 0)
+
   if @gap.start == @gap.end {
     window = try @schedule.windows.get(@upcoming)
     if @until <= window.open { return none }
@@ -73,8 +82,17 @@ fn Lull.next(edit self) -> Bar? {
 }
 
 fn Lull.size(self) -> Int {
+  claim result == @bars_left() and 0 <= result <= 1 << 61
+
   var size = periods_in(@gap.end - @gap.start, @gap.length)
-  for window in @schedule.windows[@upcoming..] {
+  for at in @upcoming..@schedule.windows.size {
+    invariant size + periods_until(@schedule, at, @until, @gap.length) == @bars_left()
+    invariant 0
+      <= size
+      <= (1 << 60)
+        + if at == @upcoming { 0 } else { (1 << 59) + @schedule.windows[at - 1].close.micros() }
+
+    window = @schedule.windows[at]
     if @until <= window.open { break }
     size += periods_in(min(window.close, @until) - window.open, @gap.length)
   }
@@ -91,6 +109,8 @@ fn periods_in(span: Duration, length: Length) -> Int { span.micros().ceil_div(le
 // One call can finish a bar more than an Int can count: a partial bar with no quantity, and then
 // the largest Int of volume bars of 1. Until the first of those is read, this is one too few.
 pub fn Finished.size(self) -> Int {
+  claim result == min(@bars_left(), Int.max_value())
+
   in_run = match @rest {
     :nothing => 0
     :copies(_, left) => left
@@ -102,19 +122,71 @@ pub fn Finished.size(self) -> Int {
   in_run.saturating_add(if @first is none { 0 } else { 1 })
 }
 
-// The total quantity of the bars that are left.
-pub spec fn Finished.quantity(self) -> Int {
-  quantity_of(@first) + if @rest is :copies(bar, left) { bar.quantity() * left } else { 0 }
+// How many bars `next` has yet to return.
+pub spec fn Finished.bars_left(self) -> Int {
+  in_run = match @rest {
+    :nothing => 0
+    :copies(_, left) => left
+    :pieces(_, copies) => 1 + copies
+    :gap(gap) => (gap.end - gap.start) / gap.length
+    :lull(lull) => lull.bars_left()
+  }
+
+  in_run + if @first is none { 0 } else { 1 }
 }
 
-// Whether each bar that's left holds exactly this quantity.
+spec fn Lull.bars_left(self) -> Int {
+  periods_in(@gap.end - @gap.start, @gap.length)
+    + periods_until(@schedule, @upcoming, @until, @gap.length)
+}
+
+// How many periods are before `until` in the windows from this index on.
+spec fn periods_until(schedule: Schedule, at: Int, until: Moment, length: Length) -> Int {
+  decreases schedule.windows.size - at
+
+  claim result >= 0
+
+  window = schedule.windows.get(at) else return 0
+  if until <= window.open { return 0 }
+  periods_in(min(window.close, until) - window.open, length)
+    + periods_until(schedule, at + 1, until, length)
+}
+
+// The total quantity of the bars that are left.
+pub spec fn Finished.quantity(self) -> Int {
+  quantity_of(@first) + match @rest {
+    :copies(bar, left) => bar.quantity() * left
+    :pieces(bar, copies) => bar.quantity() * (1 + copies)
+    :nothing | :gap(_) | :lull(_) => 0
+  }
+}
+
+// Whether each bar that's left holds exactly this quantity, or less if it's partial.
 pub spec fn Finished.each_holds(self, target: Int) -> Bool {
-  (@first is none or quantity_of(@first) == target)
-    and if @rest is :copies(bar, left) and left > 0 {
-      bar.quantity() == target
-    } else {
-      @rest is not :gap(_)
-    }
+  (if @first is some(bar) { bar.meets(target) }) and match @rest {
+    :nothing => true
+    :copies(bar, left) => left == 0 or bar.meets(target)
+    :pieces(bar, _) => bar.meets(target)
+    :gap(_) | :lull(_) => false
+  }
+}
+
+pub spec fn Bar.meets(self, target: Int) -> Bool {
+  if @is_partial { @quantity() < target } else { @quantity() == target }
+}
+
+// Whether each bar that's left, and its observations, lie within one of a schedule's windows.
+pub spec fn Finished.lies_within(self, schedule: Schedule) -> Bool {
+  (if @first is some(bar) { schedule.holds(bar) }) and match @rest {
+    :nothing => true
+    :copies(bar, _) | :pieces(bar, _) => schedule.holds(bar)
+    :gap(_) => false
+    :lull(lull) => identical(lull.schedule, schedule)
+  }
+}
+
+pub spec fn Finished.has_partial(self) -> Bool {
+  @first?.is_partial == true or (@rest is :copies(bar, _) | :pieces(bar, _) and bar.is_partial)
 }
 
 // The bar that all those left are copies of, if they're a run of that kind.

@@ -6,8 +6,8 @@
 
 import ./bars {
   Bar, Builder, Coarsener, Finished, Grouping, Length, NonNegative, Observation, Periods, Positive,
-  Problem, Series, Rule, Summary, coarsen, coarsen_by_time, coarsen_to, coarsened, count_of, merges,
-  quantity_of, summaries, total_quantity,
+  Problem, Schedule, Series, Rule, Summary, coarsen, coarsen_by_time, coarsen_to, coarsened,
+  count_of, merges, quantity_of, summaries, total_quantity,
 }
 
 part laws/coarsening, laws/combining, laws/contents, laws/count_and_range, laws/time, laws/volume
@@ -17,11 +17,11 @@ pub type Call = add(Observation) | advance(Moment)
 // All that a builder has accepted, and the bars that it has made of it.
 pub data Outcome { accepted: List<Observation>, finished: List<Bar>, open: Bar? }
 
-// The quantities in all bars, including the open one, equal the quantity received.
-pub fn quantity_is_kept(rule: Rule, calls: [Call]) -> Outcome {
+// The quantities in all bars, including partial ones and the open one, equal the quantity accepted.
+pub fn quantity_is_kept(rule: Rule, schedule: Schedule?, calls: [Call]) -> Outcome {
   claim total_quantity(result.finished) + quantity_of(result.open) == received(result.accepted)
 
-  var builder = Builder(rule), accepted = List<Observation>(), finished = List<Bar>()
+  var builder = Builder(rule, schedule), accepted = List<Observation>(), finished = List<Bar>()
   for call in calls {
     var bars = make_call(edit builder, call, edit accepted) catch _ { continue }
     spec total = total_quantity(finished) + bars.quantity()
@@ -35,16 +35,27 @@ pub fn quantity_is_kept(rule: Rule, calls: [Call]) -> Outcome {
   Outcome { accepted, finished, open: builder.open }
 }
 
-// A finished volume bar holds exactly its target, and the open one holds less.
-pub fn volume_bars_are_exact(target: Positive, calls: [Call]) -> Outcome {
-  claim every bar in result.finished { bar.quantity() == target }
+// A volume bar that's handed over holds exactly its target, unless it's partial, and then it holds
+// less, as the open one does. Without a schedule, none is partial.
+pub fn volume_bars_are_exact(target: Positive, schedule: Schedule?, calls: [Call]) -> Outcome {
+  claim every bar in result.finished {
+    if bar.is_partial {
+      schedule is not none and bar.quantity() < target
+    } else {
+      bar.quantity() == target
+    }
+  }
+
   claim quantity_of(result.open) < target
 
-  var builder = Builder(:volume(target)), accepted = List<Observation>(), finished = List<Bar>()
+  var builder = Builder(:volume(target), schedule)
+  var accepted = List<Observation>()
+  var finished = List<Bar>()
   for call in calls {
     var bars = make_call(edit builder, call, edit accepted) catch _ { continue }
     while bars.next() is some(bar) {
       invariant bars.each_holds(target)
+      invariant if schedule is none { not bars.has_partial() }
 
       finished.push(bar)
     }

@@ -10,6 +10,8 @@ pub data Window { open: Moment, close: Moment }
 fn Window.bar_at(self, time: Moment, length: Length) -> Bar {
   require @open <= time < @close
 
+  claim result.is_empty() and @has_period(result, length) and result.start <= time < result.end
+
   start = @open + (time - @open).round_down(length)
   Bar { start, end: start + min(length, @close - start), summary: none }
 }
@@ -50,8 +52,14 @@ pub spec fn is_good_window(windows: [Window], at: Int) -> Bool {
 fn Schedule.closed_by(self, time: Moment, from: Size) -> Size {
   require from <= @windows.size
 
+  claim from <= result <= @windows.size
+  claim result == from or @windows[result - 1].close <= time
+  claim result == @windows.size or time < @windows[result].close
+
   var passed = from, stride = 1
   while stride <= @windows.size - passed and @windows[passed + stride - 1].close <= time {
+    decreases @windows.size - passed
+
     passed += stride
     stride *= 2
   }
@@ -62,9 +70,47 @@ fn Schedule.closed_by(self, time: Moment, from: Size) -> Size {
 
 // Returns the index of the window that a time is in. Those before `from` have closed by then.
 fn Schedule.index_at(self, time: Moment, from: Size) -> Size fails Problem {
-  require from <= @windows.size
+  require from <= @windows.size, from == 0 or @windows[from - 1].close <= time
+
+  claim if @covers(time) { succeeds } else { fails :closed(at) and at == time }
+  claim if succeeds {
+    from <= result < @windows.size and @windows[result].covers(time)
+  }
 
   at = @closed_by(time, from)
   if at == @windows.size or time < @windows[at].open { fail :closed(time) }
   at
+}
+
+pub spec fn Window.covers(self, time: Moment) -> Bool { @open <= time < @close }
+
+pub spec fn Schedule.covers(self, time: Moment) -> Bool {
+  any window in @windows { window.covers(time) }
+}
+
+// Whether a bar and its observations lie within this window.
+pub spec fn Window.holds(self, bar: Bar) -> Bool {
+  @covers(bar.start)
+    and bar.end <= @close
+    and if bar.summary is some(seen) { @covers(seen.first_time) and @covers(seen.last_time) }
+}
+
+pub spec fn Schedule.holds(self, bar: Bar) -> Bool {
+  any window in @windows { window.holds(bar) }
+}
+
+// Whether a bar covers exactly one of this window's periods, and so isn't partial.
+pub spec fn Window.has_period(self, bar: Bar, length: Length) -> Bool {
+  @covers(bar.start)
+    and Periods { length, origin: @open }.has_boundary(bar.start)
+    and bar.end.micros() == min(bar.start.micros() + length.micros(), @close.micros())
+    and not bar.is_partial
+}
+
+// Whether exactly this many windows have closed by a time. None has if there's no time.
+pub spec fn Schedule.has_passed(self, passed: Int, reached: Moment?) -> Bool {
+  time = reached else return passed == 0
+  0 <= passed <= @windows.size
+    and (passed == 0 or @windows[passed - 1].close <= time)
+    and (passed == @windows.size or time < @windows[passed].close)
 }

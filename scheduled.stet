@@ -5,7 +5,9 @@ part of bars
 // Works out what comes of an observation that's in the window at this index.
 fn Builder.add_in_window(self, observation: Observation, schedule: Schedule, at: Size) -> Step
     fails Problem {
-  require is_in_order(@open?.summary, observation.time)
+  proved require identical(@schedule, schedule) and not @is_late(observation)
+  proved require @passed <= at < schedule.windows.size
+    and schedule.windows[at].covers(observation.time)
 
   if @rule is :time(periods) and not @is_before_open_end(observation.time) {
     next = schedule.windows[at].bar_at(observation.time, periods.length)
@@ -22,6 +24,8 @@ fn Builder.add_in_window(self, observation: Observation, schedule: Schedule, at:
 // Hands over the bar that a close has ended, and starts afresh. In a new window, an observation can
 // only finish bars that are made of its own pieces.
 fn add_after_close(ended: Bar, observation: Observation, rule: Rule) -> Step fails Problem {
+  proved require rule is not :time(_)
+
   afresh = add_by_rule(none, observation, rule)
   rest: Run = if afresh.finished.first is some(bar) {
     :pieces(bar, afresh.finished.size() - 1)
@@ -34,6 +38,8 @@ fn add_after_close(ended: Bar, observation: Observation, rule: Rule) -> Step fai
 
 // Moves past the windows that have closed by `now`, and returns the bar that this ends, if any.
 fn Builder.advance_past_closes(edit self, now: Moment, schedule: Schedule) -> Finished {
+  proved require identical(@schedule, schedule) and @rule is not :time(_)
+
   passed = schedule.closed_by(now, from: @passed)
   if passed == @passed { return Finished {} }
   @reached = schedule.windows[passed - 1].close
@@ -48,6 +54,9 @@ fn Builder.advance_time_bars(
   schedule: Schedule,
   length: Length,
 ) -> Finished {
+  proved require identical(@schedule, schedule) and not @is_before_open_end(now)
+  proved require @rule is :time(periods) and periods.length == length
+
   passed = schedule.closed_by(now, from: @passed)
   next = if schedule.windows.get(passed) is some(window) and window.open <= now {
     window.bar_at(now, length)
@@ -65,6 +74,8 @@ fn Builder.advance_time_bars(
 
 // Returns the time bar that's open, and an empty one for each later period that's before `until`.
 fn Builder.time_bars_before(self, until: Moment, schedule: Schedule, length: Length) -> Finished {
+  proved require identical(@schedule, schedule) and not @is_before_open_end(until)
+
   if not @has_begun { return Finished {} }
   lull = if @open is some(bar) {
     end = min(schedule.windows[@passed].close, until)

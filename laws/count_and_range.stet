@@ -76,7 +76,7 @@ pub fn range_bars_are_full(limit: NonNegative, calls: [Call]) -> Outcome {
 
 // Under these rules, no call finishes more than one bar.
 fn only_bar(edit bars: Finished) -> Bar? {
-  proved require bars.size() <= 1
+  proved require bars.bars_left() <= 1
 
   bars.next()
 }

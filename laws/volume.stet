@@ -19,7 +19,7 @@ pub fn volume_bars_sum_up_their_units(target: Positive, calls: [Call]) -> Outcom
     spec earlier = accepted
     spec from = finished.size * target
     var bars = make_call(edit builder, call, edit accepted) catch _ { continue }
-    spec total = finished.size + bars.size()
+    spec total = finished.size + bars.bars_left()
     prove received(accepted) == total * target + quantity_of(builder.open)
     prove every at in 0..finished.size { at * target + target <= from }
     prove every at in 0..finished.size {
@@ -36,7 +36,7 @@ pub fn volume_bars_sum_up_their_units(target: Positive, calls: [Call]) -> Outcom
     spec repeated = bars.repeated()
     while bars.next() is some(bar) {
       invariant bars.repeated() == repeated and repeated is not none
-      invariant finished.size + bars.size() == total
+      invariant finished.size + bars.bars_left() == total
       invariant received(earlier) < finished.size * target
       invariant every at, done in finished { holds_units(done, accepted, at * target, target) }
 
