@@ -36,6 +36,7 @@ pub type Builder {
       and if @rule is :time(periods) { window.has_period(bar, periods.length) }
   }
 
+  claim if @rule is :time(_) and @schedule is not none and @reached is not none { @has_begun }
   claim if @rule is :time(_) and @schedule is some(schedule) and @open is none {
     @reached == schedule.windows[..@passed].last()?.close
   }
@@ -73,6 +74,7 @@ pub fn Builder.add(edit self, observation: Observation) -> Finished fails Proble
     @rule is not :time(_) and (old self).has_close_by(observation.time)
   }
 
+  claim if succeeds { result.leads_from(old self, self) }
   claim if succeeds and @rule is :time(_) {
     @open is some(bar) and not bar.is_empty() and bar.start <= observation.time < bar.end
   }
@@ -119,6 +121,7 @@ pub fn Builder.advance(edit self, now: Moment) -> Finished fails Problem {
     @rule is not :time(_) and (old self).has_close_by(now)
   }
 
+  claim if succeeds { result.leads_from(old self, self) }
   claim if succeeds and @rule is :time(_) and @schedule is none {
     @open is some(bar) and now < bar.end
   }

@@ -205,6 +205,54 @@ pub spec fn Finished.is_gap(self, periods: Periods, start: Moment, end: Moment) 
     and periods.has_boundary(end)
 }
 
+// Whether the bars that are left are just the empty ones of the windows' periods from `start` to
+// `end`.
+pub spec fn Finished.is_lull(
+  self,
+  schedule: Schedule,
+  length: Length,
+  start: Moment,
+  end: Moment,
+) -> Bool {
+  @first is none and match @rest {
+    :nothing => schedule.is_shut(start, end)
+    :lull(lull) => identical(lull.schedule, schedule)
+      and lull.gap.length == length
+      and lull.until == end
+      and lull.starts_at(start)
+    :copies(_, _) | :pieces(_, _) | :gap(_) => false
+  }
+}
+
+// The same, after this bar.
+pub spec fn Finished.is_lull_after(
+  self,
+  bar: Bar,
+  schedule: Schedule,
+  length: Length,
+  end: Moment,
+) -> Bool {
+  @first == bar and Finished { first: none, rest: @rest }.is_lull(schedule, length, bar.end, end)
+}
+
+// Whether a lull has yet to make just the periods from this time on, and won't cut one short.
+spec fn Lull.starts_at(self, start: Moment) -> Bool {
+  windows = @schedule.windows
+  start <= @until
+    and (every window in windows {
+      if window.covers(@until) { window.has_boundary(@until, @gap.length) }
+    })
+    and if @gap.start < @gap.end {
+      windows.get(@upcoming - 1) is some(window)
+        and @gap.start == start
+        and window.has_boundary(start, @gap.length)
+        and @gap.end == min(window.close, @until)
+    } else {
+      (if windows.get(@upcoming - 1) is some(window) { min(window.close, @until) <= start })
+        and if windows.get(@upcoming) is some(window) { start <= window.open }
+    }
+}
+
 pub spec fn quantity_of(bar: Bar?) -> Int {
   if bar is some(held) { held.quantity() } else { 0 }
 }

@@ -10,7 +10,13 @@ import ./bars {
   count_of, merges, quantity_of, summaries, total_quantity,
 }
 
-part laws/coarsening, laws/combining, laws/contents, laws/count_and_range, laws/time, laws/volume
+part laws/coarsening
+part laws/combining
+part laws/contents
+part laws/count_and_range
+part laws/schedule
+part laws/time
+part laws/volume
 
 pub type Call = add(Observation) | advance(Moment)
 

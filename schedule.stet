@@ -102,9 +102,13 @@ pub spec fn Schedule.holds(self, bar: Bar) -> Bool {
 // Whether a bar covers exactly one of this window's periods, and so isn't partial.
 pub spec fn Window.has_period(self, bar: Bar, length: Length) -> Bool {
   @covers(bar.start)
-    and Periods { length, origin: @open }.has_boundary(bar.start)
+    and @has_boundary(bar.start, length)
     and bar.end.micros() == min(bar.start.micros() + length.micros(), @close.micros())
     and not bar.is_partial
+}
+
+spec fn Window.has_boundary(self, time: Moment, length: Length) -> Bool {
+  Periods { length, origin: @open }.has_boundary(time)
 }
 
 // Whether exactly this many windows have closed by a time. None has if there's no time.
@@ -113,4 +117,15 @@ pub spec fn Schedule.has_passed(self, passed: Int, reached: Moment?) -> Bool {
   0 <= passed <= @windows.size
     and (passed == 0 or @windows[passed - 1].close <= time)
     and (passed == @windows.size or time < @windows[passed].close)
+}
+
+pub spec fn Schedule.has_period(self, bar: Bar, length: Length) -> Bool {
+  any window in @windows { window.has_period(bar, length) }
+}
+
+// Whether these times are in order, and no window is open at any time from the first until the
+// second.
+pub spec fn Schedule.is_shut(self, from: Moment, to: Moment) -> Bool {
+  from == to
+    or (from < to and every window in @windows { window.close <= from or to <= window.open })
 }

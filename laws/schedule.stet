@@ -1,0 +1,134 @@
+// What a builder makes of any calls when it has a schedule.
+
+part of proved
+
+// Every bar and its observations lie within one window.
+pub fn bars_stay_within_windows(rule: Rule, schedule: Schedule, calls: [Call]) -> Outcome {
+  claim every bar in result.finished { is_within_a_window(bar, schedule) }
+  claim if result.open is some(bar) { is_within_a_window(bar, schedule) }
+
+  var builder = Builder(rule, schedule), accepted = List<Observation>(), finished = List<Bar>()
+  for call in calls {
+    invariant identical(builder.schedule, schedule)
+    invariant every bar in finished { schedule.holds(bar) }
+
+    var bars = make_call(edit builder, call, edit accepted) catch _ { continue }
+    while bars.next() is some(bar) {
+      invariant bars.lies_within(schedule)
+      invariant every done in finished { schedule.holds(done) }
+
+      finished.push(bar)
+    }
+  }
+
+  Outcome { accepted, finished, open: builder.open }
+}
+
+// This says it in the windows' own times, and shares no term with the package.
+spec fn is_within_a_window(bar: Bar, schedule: Schedule) -> Bool {
+  any window in schedule.windows {
+    window.open <= bar.start < window.close
+      and bar.end <= window.close
+      and if bar.summary is some(seen) {
+        window.open <= seen.first_time and seen.last_time < window.close
+      }
+  }
+}
+
+// Once a call has reached a close, nothing from before that close is left in the open bar, and
+// nothing more from before it is accepted.
+pub fn a_close_is_final(rule: Rule, schedule: Schedule, calls: [Call]) -> Closing {
+  claim every window in schedule.windows {
+    if any call in result.accepted { window.close <= call.time() } {
+      result.builder.reached is some(time)
+        and window.close <= time
+        and if result.builder.open is some(bar) { window.close <= bar.start }
+    }
+  }
+
+  var builder = Builder(rule, schedule), accepted = List<Call>(), observations = List<Observation>()
+  for call in calls {
+    invariant identical(builder.schedule, schedule)
+    invariant every each in accepted { not builder.has_close_by(each.time()) }
+
+    _ = make_call(edit builder, call, edit observations) catch _ { continue }
+    accepted.push(call)
+  }
+
+  Closing { accepted, builder }
+}
+
+pub data Closing { accepted: List<Call>, builder: Builder }
+
+// Each time bar is one of a window's periods, and the next starts as soon as a window is open.
+pub fn time_bars_fill_the_windows(periods: Periods, schedule: Schedule, calls: [Call]) -> Outcome {
+  claim every bar in result.finished { schedule.has_period(bar, periods.length) }
+  claim if result.open is some(bar) { schedule.has_period(bar, periods.length) }
+  claim follow_each_other(result.finished, schedule)
+  claim if result.finished.last() is some(last) and result.open is some(open) {
+    schedule.is_shut(last.end, open.start)
+  }
+
+  var builder = Builder(:time(periods), schedule)
+  var accepted = List<Observation>()
+  var finished = List<Bar>()
+  for call in calls {
+    invariant builder.rule == :time(periods) and identical(builder.schedule, schedule)
+    invariant every bar in finished { schedule.has_period(bar, periods.length) }
+    invariant follow_each_other(finished, schedule)
+    invariant if finished.last() is some(last) {
+      builder.reached is not none and schedule.is_shut(last.end, builder.edge())
+    }
+
+    before = copy builder
+    bars = make_call(edit builder, call, edit accepted) catch _ { continue }
+    prove before.edge() <= builder.edge()
+    finished.append(read_time_bars(bars, before, builder, schedule, periods))
+  }
+
+  Outcome { accepted, finished, open: builder.open }
+}
+
+// Reads the bars that a call returned, as it took a builder from one state to another.
+fn read_time_bars(
+  take bars: Finished,
+  before: Builder,
+  after: Builder,
+  schedule: Schedule,
+  periods: Periods,
+) -> List<Bar> {
+  proved require before.rule == :time(periods) and identical(before.schedule, schedule)
+  proved require bars.leads_from(before, after)
+
+  claim every bar in result { schedule.has_period(bar, periods.length) }
+  claim follow_each_other(result, schedule)
+  claim if result.first() is some(first) { schedule.is_shut(before.edge(), first.start) }
+  claim if result.last() is some(last) {
+    schedule.is_shut(last.end, after.edge())
+  } else if before.reached is not none {
+    schedule.is_shut(before.edge(), after.edge())
+  }
+
+  var made = List<Bar>()
+  first = bars.next() else return made
+  made.push(first)
+  prove schedule.has_period(first, periods.length)
+  prove schedule.is_shut(before.edge(), first.start)
+  while bars.next() is some(bar) {
+    invariant made.last() is some(last)
+      and bars.is_lull(schedule, periods.length, last.end, after.edge())
+    invariant made.first() == first
+    invariant every done in made { schedule.has_period(done, periods.length) }
+    invariant follow_each_other(made, schedule)
+
+    prove made.last() is some(last) and schedule.is_shut(last.end, bar.start)
+    prove schedule.has_period(bar, periods.length)
+    made.push(bar)
+  }
+
+  made
+}
+
+spec fn follow_each_other(bars: [Bar], schedule: Schedule) -> Bool {
+  every at in 1..bars.size { schedule.is_shut(bars[at - 1].end, bars[at].start) }
+}
