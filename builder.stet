@@ -19,6 +19,7 @@ pub type Builder {
   has_begun: Bool = false,               // With a schedule, whether a series of time bars has.
 }
   claim if @open?.summary is some(seen) { @reached is some(time) and seen.last_time <= time }
+  claim if @rule is :count(target) and @open is not none { 0 < count_of(@open) < target }
   claim if @rule is :volume(target) { quantity_of(@open) < target }
   claim if @rule is :range(limit) and @open?.summary is some(seen) { seen.high - seen.low <= limit }
   claim if @rule is :time(periods) and @open is some(bar) {

@@ -116,14 +116,23 @@ pub fn time_bars_are_true(periods: Periods, calls: [Call]) -> Outcome {
 
 // After any calls, an observation is refused as late just if an accepted call has overtaken it.
 // This goes by the calls alone, and not by the time that the builder says it has reached.
-pub fn only_the_overtaken_are_late(rule: Rule, calls: [Call], next: Observation) -> Verdict {
-  claim result.is_late == any call in result.accepted { overtakes(call, next.time, rule) }
+pub fn only_the_overtaken_are_late(
+  rule: Rule,
+  schedule: Schedule?,
+  calls: [Call],
+  next: Observation,
+) -> Verdict {
+  claim result.is_late == any call in result.accepted { overtakes(call, next.time, rule, schedule) }
 
-  var builder = Builder(rule), accepted = List<Call>(), observations = List<Observation>()
+  var builder = Builder(rule, schedule), accepted = List<Call>(), observations = List<Observation>()
   for call in calls {
-    invariant builder.rule == rule
-    invariant if rule is :time(_) and builder.open is none { builder.reached is none }
-    invariant builder.is_late(next) == any each in accepted { overtakes(each, next.time, rule) }
+    invariant builder.rule == rule and identical(builder.schedule, schedule)
+    invariant if rule is :time(_) and schedule is none and builder.open is none {
+      builder.reached is none
+    }
+
+    invariant builder.is_late(next)
+      == any each in accepted { overtakes(each, next.time, rule, schedule) }
 
     _ = make_call(edit builder, call, edit observations) catch _ { continue }
     accepted.push(call)
@@ -135,11 +144,21 @@ pub fn only_the_overtaken_are_late(rule: Rule, calls: [Call], next: Observation)
 
 pub data Verdict { accepted: List<Call>, is_late: Bool }
 
-// Whether a call is an observation from after this time, or moves the clock to a later period.
-spec fn overtakes(call: Call, time: Moment, rule: Rule) -> Bool {
+// Whether a call is an observation from after this time, or moves the clock to a later period, or
+// to a close that's after this time.
+spec fn overtakes(call: Call, time: Moment, rule: Rule, schedule: Schedule?) -> Bool {
   match call {
     :add(observation) => time < observation.time
-    :advance(now) => rule is :time(periods) and time.micros() < periods.start_micros(now)
+    :advance(now) => if schedule is some(hours) {
+      any window in hours.windows {
+        time < window.close <= now
+          or (window.covers(now)
+            and rule is :time(periods)
+            and time.micros() < Periods(periods.length, window.open).start_micros(now))
+      }
+    } else {
+      rule is :time(periods) and time.micros() < periods.start_micros(now)
+    }
   }
 }
 

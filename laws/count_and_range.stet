@@ -4,12 +4,12 @@ part of proved
 
 // Each count or range bar sums up the next of the observations, as many as its `count` says, and
 // none is left over.
-pub fn observations_are_shared_out(rule: Rule, calls: [Call]) -> Outcome {
+pub fn observations_are_shared_out(rule: Rule, schedule: Schedule?, calls: [Call]) -> Outcome {
   require rule is :count(_) | :range(_)
 
   claim are_bars_of(result.finished, result.open, result.accepted)
 
-  var builder = Builder(rule), accepted = List<Observation>(), finished = List<Bar>()
+  var builder = Builder(rule, schedule), accepted = List<Observation>(), finished = List<Bar>()
   for call in calls {
     invariant builder.rule == rule
     invariant are_bars_of(finished, builder.open, accepted)
@@ -25,15 +25,13 @@ pub fn observations_are_shared_out(rule: Rule, calls: [Call]) -> Outcome {
     prove accepted[..earlier.size] == earlier
     prove finished[..done.size] == done
     prove if finished.size == done.size { is_bar_of(builder.open, accepted[cut..]) }
-    prove if finished.size > done.size and rule is :count(_) {
-      is_bar_of(finished.last(), accepted[cut..])
-    }
+    spec is_joined =
+      finished.size > done.size and rule is :count(_) and finished.last()?.is_partial == false
+    prove if is_joined { is_bar_of(finished.last(), accepted[cut..]) }
 
-    prove if finished.size > done.size and rule is :count(_) {
-      are_bars_of(done, finished.last(), accepted)
-    }
+    prove if is_joined { are_bars_of(done, finished.last(), accepted) }
 
-    prove if finished.size > done.size and rule is :range(_) {
+    prove if finished.size > done.size and not is_joined {
       is_bar_of(builder.open, accepted[earlier.size..])
     }
   }
@@ -41,12 +39,22 @@ pub fn observations_are_shared_out(rule: Rule, calls: [Call]) -> Outcome {
   Outcome { accepted, finished, open: builder.open }
 }
 
-// A finished count bar has exactly its target of observations, and the open one has fewer.
-pub fn count_bars_are_exact(target: Positive, calls: [Call]) -> Outcome {
-  claim every bar in result.finished { count_of(bar) == target }
+// A count bar that's handed over has exactly its target of observations, unless it's partial, and
+// then it has fewer, as the open one does. Without a schedule, none is partial.
+pub fn count_bars_are_exact(target: Positive, schedule: Schedule?, calls: [Call]) -> Outcome {
+  claim every bar in result.finished {
+    if bar.is_partial {
+      schedule is not none and count_of(bar) < target
+    } else {
+      count_of(bar) == target
+    }
+  }
+
   claim count_of(result.open) < target
 
-  var builder = Builder(:count(target)), accepted = List<Observation>(), finished = List<Bar>()
+  var builder = Builder(:count(target), schedule)
+  var accepted = List<Observation>()
+  var finished = List<Bar>()
   for call in calls {
     invariant count_of(builder.open) < target
 
@@ -57,13 +65,20 @@ pub fn count_bars_are_exact(target: Positive, calls: [Call]) -> Outcome {
   Outcome { accepted, finished, open: builder.open }
 }
 
-// No range bar is wider than the limit, and each ends only because the next value didn't fit.
-pub fn range_bars_are_full(limit: NonNegative, calls: [Call]) -> Outcome {
+// No range bar is wider than the limit, and each ends only because the next value didn't fit,
+// unless it's partial. Without a schedule, none is.
+pub fn range_bars_are_full(limit: NonNegative, schedule: Schedule?, calls: [Call]) -> Outcome {
+  claim if schedule is none {
+    every bar in result.finished { not bar.is_partial }
+  }
+
   claim every bar in result.finished { is_within(bar, limit) }
   claim is_within(result.open, limit)
   claim each_is_broken(result.finished, result.open, limit)
 
-  var builder = Builder(:range(limit)), accepted = List<Observation>(), finished = List<Bar>()
+  var builder = Builder(:range(limit), schedule)
+  var accepted = List<Observation>()
+  var finished = List<Bar>()
   for call in calls {
     invariant each_is_broken(finished, builder.open, limit)
 
@@ -95,8 +110,9 @@ spec fn is_within(bar: Bar?, limit: Int) -> Bool {
 }
 
 spec fn each_is_broken(finished: [Bar], open: Bar?, limit: Int) -> Bool {
-  (every at in 1..finished.size { is_broken_by(finished[at - 1], finished[at], limit) })
-    and if finished.last() is some(last) { is_broken_by(last, open, limit) }
+  (every at in 1..finished.size {
+    finished[at - 1].is_partial or is_broken_by(finished[at - 1], finished[at], limit)
+  }) and if finished.last() is some(last) { last.is_partial or is_broken_by(last, open, limit) }
 }
 
 // Whether the next bar opens too far from this one's high or low to have been part of it.

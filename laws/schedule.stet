@@ -89,6 +89,51 @@ pub fn time_bars_fill_the_windows(periods: Periods, schedule: Schedule, calls: [
   Outcome { accepted, finished, open: builder.open }
 }
 
+// Each time bar sums up and counts the observations in its period.
+pub fn scheduled_bars_sum_up_their_periods(
+  periods: Periods,
+  schedule: Schedule,
+  calls: [Call],
+) -> Outcome {
+  claim every bar in result.finished { sums_up_period(bar, result.accepted) }
+  claim if result.open is some(open) { sums_up_period(open, result.accepted) }
+
+  var builder = Builder(:time(periods), schedule)
+  var accepted = List<Observation>()
+  var finished = List<Bar>()
+  for call in calls {
+    invariant builder.rule == :time(periods) and identical(builder.schedule, schedule)
+    invariant every bar in finished { bar.end <= builder.edge() }
+    invariant every each in accepted { each.time < (builder.open?.end else builder.edge()) }
+    invariant if builder.open is some(open) { sums_up_period(open, accepted) }
+    invariant every bar in finished { sums_up_period(bar, accepted) }
+
+    before = copy builder
+    spec earlier = accepted
+    bars = make_call(edit builder, call, edit accepted) catch _ { continue }
+    prove before.edge() <= builder.edge()
+    prove if builder.open is some(open) and before.open?.start != open.start {
+      inside(open, earlier).is_empty()
+    }
+
+    prove if builder.open is some(open) and call is :add(observation) {
+      inside(open, accepted) == inside(open, earlier) + [observation]
+    }
+
+    prove if builder.open is some(open) { sums_up_period(open, accepted) }
+    made = read_time_bars(bars, before, builder, schedule, periods)
+    prove every bar in made {
+      if bar != before.open { inside(bar, earlier).is_empty() }
+    }
+
+    prove every bar in made { sums_up_period(bar, earlier) }
+    finished.append(made)
+    prove every bar in finished { inside(bar, accepted) == inside(bar, earlier) }
+  }
+
+  Outcome { accepted, finished, open: builder.open }
+}
+
 // Reads the bars that a call returned, as it took a builder from one state to another.
 fn read_time_bars(
   take bars: Finished,
@@ -102,6 +147,7 @@ fn read_time_bars(
 
   claim every bar in result { schedule.has_period(bar, periods.length) }
   claim follow_each_other(result, schedule)
+  claim every bar in result { is_passed(bar, before, after) }
   claim if result.first() is some(first) { schedule.is_shut(before.edge(), first.start) }
   claim if result.last() is some(last) {
     schedule.is_shut(last.end, after.edge())
@@ -120,6 +166,7 @@ fn read_time_bars(
     invariant made.first() == first
     invariant every done in made { schedule.has_period(done, periods.length) }
     invariant follow_each_other(made, schedule)
+    invariant every done in made { is_passed(done, before, after) }
 
     prove made.last() is some(last) and schedule.is_shut(last.end, bar.start)
     prove schedule.has_period(bar, periods.length)
@@ -127,6 +174,13 @@ fn read_time_bars(
   }
 
   made
+}
+
+// Whether a bar is the one that was open or an empty one after it, and is behind the builder now.
+spec fn is_passed(bar: Bar, before: Builder, after: Builder) -> Bool {
+  bar.end <= after.edge()
+    and (bar == before.open
+      or (bar.is_empty() and (before.open?.end else before.edge()) <= bar.start))
 }
 
 spec fn follow_each_other(bars: [Bar], schedule: Schedule) -> Bool {
