@@ -38,15 +38,7 @@
 - A coarsener refuses a bar exactly when the whole-list call would refuse the bars accepted so far followed by this one, and with the same problem. So a bar that starts before the last accepted one ends is late, even when no bar is open.
 - A coarsener has no open bar before its first bar, or when the last bar that it accepted ended a group or reached the end of its period.
 - A call's time and a coarsener's memory don't grow with the number of bars that it has taken.
-
-### With a schedule
-- A window covers its opening but not its close. Windows may touch and differ in length, and there may be none. A list is refused at the first window that doesn't close after it opens, or that opens before the previous one closes.
-- An observation that's in no window is refused as closed, unless it's late.
-- Time bars are counted from each window's opening, whatever origin the periods have, and a window's last bar ends at its close. There are none between windows, and none is partial. Once the series has begun, a window with no observations has its empty bars.
-- Under the other rules, a close ends the open bar, which is marked partial. It's handed over by an observation in a later window, or by an `advance` to the close or after.
-- An `advance` to a close or after hands over the rest of that window's bars, and makes anything before that close late. Outside the windows no bar is open.
-- A call's time may grow with the windows that it passes, but not with the rest of the schedule.
-- In coarsening, a bar that isn't late is refused as closed if it starts in no window. It's refused as crossing if it runs past the end of its period, or with a factor past its window's close, or has an observation at that very time.
-- Coarser periods are a builder's, for that length and schedule, and their bars are never partial.
-- With a factor, a group also ends with a bar that's partial or reaches the close, or just before a bar from a later window. A group that ends with too few bars is partial.
-- With or without a schedule, a bar made by a factor or by `combine` is partial if any of its bars is.
+- Without a schedule, a partial bar marks its group but doesn't end it.
+- A schedule may have no windows, and then every observation and bar is refused as closed.
+- With a schedule, a whole list that has a late bar is refused as late, even if an earlier bar is in no window.
+- A coarsener has no clock. So a group or a period that a close cuts short stays open until a bar shows that, by reaching the close or being from a later window, or for a group, by being partial.

@@ -1,5 +1,5 @@
 # bars
-Folds weighted observations, such as trades, bids or flow readings, into open, high, low and close bars. A bar ends by time, count, volume or range, and finished bars can be combined into coarser ones.
+Folds weighted observations, such as trades, bids or flow readings, into open, high, low and close bars. A bar ends by time, count, volume or range, and finished bars can be combined into coarser ones. A schedule keeps them within trading hours.
 
 Add the package with `stet add PATH/TO/THIS/FOLDER local/bars`, and then:
 
@@ -38,28 +38,30 @@ demo/main.stet is a longer program, which makes each kind of bar.
 | Call | What it does |
 |-|-|
 | `builder.add(observation)` | Returns the bars that the observation finished. Its value is any Int, and its quantity any Int from 0 up. Check a quantity from outside with `NonNegative.of(n)`, since a negative one panics. |
-| `builder.advance(now)` | Returns the time bars that have ended by `now`. Call it from a timer, so that bars finish while nothing is observed. Pass the time less your feed's longest delay, or observations that are still on their way will be late. |
+| `builder.advance(now)` | Returns the time bars that have ended by `now`, or under another rule, the bar that a close has ended. Call it from a timer, so that bars finish while nothing is observed. Pass the time less your feed's longest delay, or observations that are still on their way will be late. |
 | `builder.open` | The bar that's being filled, if any. Read it when your data ends, or you'll miss the last stretch. |
-| `coarsener.add(bar)` | Takes one finished bar, and returns the coarser bars that it finished, oldest first. `Coarsener(:factor(10))` groups bars as `coarsen` does, and `Coarsener(:time(Periods(1h)))` as `coarsen_by_time` does. With periods it can return two: the one that was open, and the new bar's own. |
-| `coarsener.open` | The coarser bar that's being filled. There's none before the first bar, or after one that completed its group or reached the end of its period. |
+| `coarsener.add(bar)` | Takes one finished bar, and returns the coarser bars that it finished, oldest first. `Coarsener(:factor(10))` groups bars as `coarsen` does, and `Coarsener(:time(Periods(1h)))` as `coarsen_by_time` does. With periods or a schedule it can return two: the one that was open, and the new bar's own. |
+| `coarsener.open` | The coarser bar that's being filled. There's none before the first bar, or after one that ended its group or reached the end of its period. |
 | `combine(bars)` | Makes one bar of them all. |
 | `coarsen(bars, 10)` | Makes one bar of each 10. It returns the `finished` ones, and an `open` one of any left over. |
 | `coarsen_by_time(bars, Periods(1h))` | The same, with one bar for each hour that has any bars. |
 
 `combine`, `coarsen` and `coarsen_by_time` take a whole list. They remember nothing between calls, and can't tell that bars are missing: given just an hour's last minute, `coarsen_by_time` returns a finished hour that holds only that minute. So if your bars come a few at a time, use a `Coarsener`, as below.
 
-A `Bar` has a `start`, an `end` and a `summary`, which is none if it `is_empty()`. A `Summary` has the `open`, `high`, `low` and `close`, the `quantity`, the `count` of observations and the exact `weighted_sum`. Its `average()` is rounded to a whole number, and `float_average()` keeps the fraction. Both are none if the quantity is 0.
+A `Bar` has a `start`, an `end`, a `summary`, which is none if it `is_empty()`, and the mark `is_partial`, which is explained under Trading hours. A `Summary` has the `open`, `high`, `low` and `close`, the `quantity`, the `count` of observations and the exact `weighted_sum`. Its `average()` is rounded to a whole number, and `float_average()` keeps the fraction. Both are none if the quantity is 0.
 
-`add` and `advance` take constant time and memory, and the bars that they return are only made as you loop over them. A wild quantity or time can still finish billions, so if you don't trust your feed, look at the result's `size()` before you call its `list()`. A time far in the future also makes the observations after it late, so check such a feed's times before you add them.
+`add` and `advance` take constant memory, and without a schedule, constant time. The bars that they return are only made as you loop over them, and to loop twice, you loop over a `copy`. A wild quantity or time can still finish billions, so if you don't trust your feed, look at the result's `size()` before you call its `list()`. A time far in the future also makes the observations after it late, so check such a feed's times before you add them.
 
 A call that's refused fails with a `Problem`:
 
 | Problem | Why |
 |-|-|
-| `:late(time)` | An observation is earlier than the one before it or than the start of the open time bar, or a bar starts before the one before it ends. For a coarsener that's the last bar that it accepted, even when no bar is open. Equal times are fine. |
+| `:late(time)` | An observation is earlier than the one before it or than the start of the open time bar or a close that `advance` has reached, or a bar starts before the one before it ends. For a coarsener that's the last bar that it accepted, even when no bar is open. Equal times are fine. |
 | `:too_large` | One bar's quantity or count wouldn't fit in an Int. |
-| `:time_out_of_range` | A period would start or end beyond a Moment's range, some 18,000 years from 1970. |
-| `:crosses(time)` | A bar that was given to `coarsen_by_time`, or to a coarsener with periods, is in two of its periods. |
+| `:time_out_of_range` | A period would start or end beyond a Moment's range, some 18,000 years from 1970. With a schedule, none does. |
+| `:crosses(time)` | A bar that was given to `coarsen_by_time`, or to a coarsener with periods, is in two of its periods. With a factor and a schedule, a bar runs past its window's close. An observation at that very time counts as past it. |
+| `:closed(time)` | An observation, or the start of a bar, is in none of the schedule's windows, and isn't late. |
+| `:bad_window(index)` | A window that was given to `Schedule` doesn't close after it opens, or opens before the previous one closes. This is the first such, counting from 0. |
 
 ## Minutes and hours from one feed
 ```stet
@@ -83,50 +85,116 @@ fn main() {
 3700 to 7299, quantity 3600
 ```
 
-Pass on the bars that `advance` returns in the same way. `hours.open` holds only finished minutes, so what came after them is still in `minutes.open`. Don't pass on an open bar before your data has ended, since it would be taken for a finished one. A coarsener's `add` takes constant time and memory, however many bars it has taken.
+Pass on the bars that `advance` returns in the same way. `hours.open` holds only finished minutes, so what came after them is still in `minutes.open`. Don't pass on an open bar before your data has ended, since it would be taken for a finished one. A coarsener's time for each `add`, and its memory, don't grow with the bars that it has taken.
+
+## Trading hours
+A `Schedule` is a list of windows in order, each of which covers its opening but not its close. They may touch, and differ in length. Pass one as the last argument of `Builder`, `Coarsener`, `coarsen` or `coarsen_by_time`, and every bar stays within one window. This program makes a bar for each weekday from 9:30 to 16:00 in New York, across a change of the clocks:
+
+```stet
+import local/bars { Builder, Observation, Periods, Schedule, Window }
+import time { Date, TimeOfDay }
+import tzdata
+import zone { LocalTime, Zone }
+
+fn when(city: Zone, date: Date, hour: time.Hour, minute: time.MinuteOrSecond) -> Moment {
+  local = LocalTime { date, time: TimeOfDay { hour, minute, second: 0, ms: 0 } }
+  :unique(moment) = city.to_moment(local) else panic("the clocks only change at night")
+  moment
+}
+
+fn main() {
+  new_york = tzdata.load("America/New_York") else panic("it's in the database")
+
+  // The clocks go forward on Sunday the 14th. Leave out a market's holidays here too.
+  days = Date { year: 2027, month: 3, day: 11 }.through(Date { year: 2027, month: 3, day: 16 })
+  windows = days
+    .filter(day => day.weekday() <= 5)
+    .map(day => Window { open: when(new_york, day, 9, 30), close: when(new_york, day, 16, 0) })
+
+  var daily = Builder(:time(Periods(24h)), Schedule(windows))
+  for day in days {
+    trade = Observation { time: when(new_york, day, 12, 0), value: 100, quantity: day.day }
+    _ = daily.add(trade) catch problem { Console.print("refused: {problem}") }
+    for bar in daily.advance(when(new_york, day, 16, 0)) {
+      hours = "{new_york.format("%a %H:%M", bar.start)} to {new_york.format("%H:%M %Z", bar.end)}"
+      Console.print("{hours}, from {bar.start}, quantity {bar.quantity()}")
+    }
+  }
+}
+```
+```text
+Thu 09:30 to 16:00 EST, from 2027-03-11T14:30:00.000Z, quantity 11
+Fri 09:30 to 16:00 EST, from 2027-03-12T14:30:00.000Z, quantity 12
+refused: no window is open at 2027-03-13T17:00:00.000Z
+refused: no window is open at 2027-03-14T16:00:00.000Z
+Mon 09:30 to 16:00 EDT, from 2027-03-15T13:30:00.000Z, quantity 15
+Tue 09:30 to 16:00 EDT, from 2027-03-16T13:30:00.000Z, quantity 16
+```
+
+| With a schedule | What's different |
+|-|-|
+| Time bars | They're counted from each window's opening, whatever origin the `Periods` have, and a window's last bar ends at its close. There are none between windows. Once the series has begun, a window with no observations has its empty bars. They're never partial. |
+| Count, volume and range bars | Nothing is carried past a close. An observation in a later window first hands over the open bar, marked `is_partial`, and then starts afresh. A partial bar is one that the close ended before its rule did, so it isn't a finished volume bar, and holds less than one. |
+| `advance` | It works under every rule. A time at or after a close hands over the rest of that window's bars, and makes anything before that close late. Outside the windows no bar is open. |
+| Coarsening by time | The periods are a builder's, so a length of a day gives one bar for each window of a day or less. These bars are never partial. |
+| Coarsening by a factor | A group also ends with a bar that's partial or reaches the close, or just before a bar from a later window. A group that ends with too few bars is partial. |
+
+With or without a schedule, a bar that's made by a factor or by `combine` is partial if any of its bars is.
+
+Everything after the last window is closed, so list windows as far ahead as your program will run. A long schedule doesn't slow the calls: their time grows only with the windows that they pass, and builders share a schedule without copying it.
 
 ## What's proved
-For any sequence of calls to a builder, including refused ones (proved.stet and laws/):
-- The quantities in all bars, including the open one, equal the quantity of the observations that were accepted.
-- A bar's open, high, low and close are the first, highest, lowest and last values that went into it. Its times, count, quantity and weighted sum are those of the same observations.
-- Time bars cover one period each, with no gap or overlap, from that of the first call that's accepted. Every accepted observation goes into the one that covers its time, and a bar is empty exactly when nothing was observed in its period.
-- Count bars take the observations in order. A finished one has exactly its target, and the open one has fewer.
-- Volume bars take the units of quantity in order, each at the value that it was observed with. A finished one holds exactly its target, and the open one holds less.
-- Range bars take the observations in order. None is wider than the limit, and each ends only because the next value didn't fit.
-- An observation is refused as late exactly when a later one was accepted, or `advance` has moved on to a later period.
+For any sequence of calls to a builder, including refused ones, with or without a schedule (proved.stet and laws/):
+- The quantities in all bars, including partial ones and the open one, equal the quantity of the observations that were accepted.
+- A bar's open, high, low and close are the first, highest, lowest and last values that went into it. Its times, count, quantity and weighted sum are those of the same observations. For volume bars with a schedule, that's only tested.
+- Without a schedule, time bars cover one period each, with no gap or overlap, from that of the first call that's accepted. Every accepted observation goes into the one that covers its time, and a bar is empty exactly when nothing was observed in its period.
+- Count bars take the observations in order. One that's handed over has exactly its target, unless it's partial, and then it has fewer, as the open one does.
+- A volume bar that's handed over holds exactly its target, unless it's partial, and then it holds less, as the open one does. Without a schedule, volume bars take the units of quantity in order, each at the value that it was observed with.
+- Range bars take the observations in order. None is wider than the limit, and each that isn't partial ends only because the next value didn't fit.
+- An observation is refused as late exactly when a later one was accepted, or `advance` has moved on to a later period or reached a later close.
+
+With a schedule, also (laws/schedule.stet):
+- Every bar and its observations lie within one window.
+- Each time bar is one period of a window, and isn't partial. They never overlap, and have no gap while a window is open.
+- Once an accepted call has reached a close, no bar from before it is open, and any observation from before it is late.
 
 For each call to a builder (builder.stet):
-- An observation that isn't late is refused only if its bar's quantity or count wouldn't fit in an Int, or its period wouldn't fit in a Moment's range. `advance` is refused only for the second reason.
-- A refusal leaves the builder as it was. So does an `advance` to a time before the open bar's end.
+- An observation that isn't late is refused as closed exactly when it's in none of a schedule's windows. Otherwise it's refused only if its bar's quantity or count wouldn't fit in an Int, or, without a schedule, its period wouldn't fit in a Moment's range. `advance` is refused only for that last reason.
+- A refusal leaves the builder as it was. So does an `advance` to a time before the open time bar's end, or under another rule, one that reaches no new close.
+- A partial bar is only returned by a call that reaches a new close.
 - `add` and `advance` never allocate.
 
-For combining (combine.stet and laws/combining.stet):
+For combining without a schedule (combine.stet and laws/combining.stet):
 - `combine` merges all the bars, `coarsen` each group of them, and `coarsen_by_time` those that start in each period. Their total quantity is kept.
 - A merged bar is empty exactly when its bars all were. Otherwise it has the open, high, low, close, quantity and weighted sum of all the observations behind them, and the sum of their counts.
+- A bar from `combine` or `coarsen` is partial exactly when one of its bars is.
 - A bar that starts before the one before it ends is refused, and `coarsen_by_time` also refuses one that isn't within one period in a Moment's range. Any others are accepted, if their total quantity and count fit in an Int. That includes bars of a single instant that you've swapped or repeated, since their times can't show it.
 - The problem that a refusal names is one that the bars have, at the time that it gives.
 
-For any sequence of calls to a coarsener, including refused ones (coarsener.stet and laws/coarsening.stet):
+For any sequence of calls to a coarsener, including refused ones, with or without a schedule (coarsener.stet and laws/coarsening.stet):
 - The bars that it has returned, and its open one, are those that `coarsen` or `coarsen_by_time` gives for the bars that it accepted.
-- The quantities in those bars, including the open one, equal the quantity of the bars that it accepted.
+- The quantities in those bars, including partial ones and the open one, equal the quantity of the bars that it accepted.
+- With a schedule, each of those bars and its observations lie within one window.
 - It refuses a bar exactly when that call refuses the accepted bars followed by this one, and with the same problem.
 - A refusal leaves it as it was, and `add` never allocates.
 
 And:
 - `average()` is the whole number nearest to `weighted_sum / quantity`, or the even one in a tie. Given another rounding, it rounds that way. It's always less than 1 away, and between the low and the high. It and `float_average()` are none exactly when the quantity is 0.
-- Periods are counted from the origin that you give, or else from the start of 1970.
+- A list of windows is refused exactly when one doesn't close after it opens, or opens before the previous one closes, and the problem names the first.
+- Without a schedule, periods are counted from the origin that you give, or else from the start of 1970.
 - Nothing in the package panics or overflows.
 
 The proofs about a series read its bars with `next()`. Reading them with `for` or `list()` goes through Stet's own library, which they take on trust.
 
 ## What's only tested
 - The value of `float_average()`, and that it's between the low and the high.
-- That two ways of making a series give the same bars: coarsening time, count or volume bars against building them at the coarser size, and calling `advance` against waiting for later observations. What each way holds is proved, but no proof compares them.
+- That two ways of making a series give the same bars: coarsening time, count or volume bars against building them at the coarser size, marks included, and calling `advance` against waiting for later observations. No proof compares them.
+- With a schedule, where a series of time bars begins, and that a coarser bar sums up the observations behind it.
 - The text of each problem.
 - That coarsening accepts bars whose total doesn't fit in an Int, as long as each coarser bar's does.
-- That a call which finishes billions of bars returns at once.
+- That a call which finishes billions of bars returns at once, and that a long schedule doesn't slow a call.
 
-Each rule is also compared with a plain model, on small series in good order (tests/model.tests), and on ones with late calls and numbers of any size (tests/hostile.tests, and tests/hostile_bars.tests for coarsening). test/readme.py runs the two programs on this page.
+Each rule is also compared with a plain model, on small series in good order (tests/model.tests), and on ones with late calls and numbers of any size (tests/hostile.tests, and tests/hostile_bars.tests for coarsening, with and without a schedule). tests/scheduled_model.tests does that for a builder with a schedule. test/readme.py runs the three programs on this page.
 
 ## What's checked at run time
 If you build a `Bar` or a `Summary` yourself, such as from saved data, it's checked as it's built. It panics if its times are out of order, or its open, close or average isn't between its low and its high. A period, a count, a volume or a factor that isn't positive panics too, as does a negative range. `Positive.of(n)` checks a number from outside.
