@@ -16,7 +16,7 @@ pub type Builder {
   pub readonly open: Bar? = none,        // The bar that's being filled, if one has begun.
   pub readonly reached: Moment? = none,  // An observation from before this time is late.
   passed: Size = 0,                      // How many of the schedule's windows have closed.
-  has_begun: Bool = false,               // With a schedule, whether a series of time bars has.
+  has_begun: Bool = false,               // With a schedule, whether time bars have begun.
 }
   claim if @open?.summary is some(seen) { @reached is some(time) and seen.last_time <= time }
   claim if @rule is :count(target) and @open is not none { 0 < count_of(@open) < target }

@@ -86,7 +86,10 @@ fn Lull.size(self) -> Int {
 
   var size = periods_in(@gap.end - @gap.start, @gap.length)
   for at in @upcoming..@schedule.windows.size {
+    // What's been counted and what's left make up the whole.
     invariant size + periods_until(@schedule, at, @until, @gap.length) == @bars_left()
+
+    // No window has more periods than microseconds, so the sum can't overflow.
     invariant 0
       <= size
       <= (1 << 60)

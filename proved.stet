@@ -85,7 +85,6 @@ pub fn time_bars_are_true(periods: Periods, calls: [Call]) -> Outcome {
 
   var builder = Builder(:time(periods)), accepted = List<Observation>(), finished = List<Bar>()
   for call in calls {
-    invariant builder.rule == :time(periods)
     invariant if builder.open is none { accepted.is_empty() and finished.is_empty() }
     invariant if builder.open is some(open) { is_unbroken(finished, periods, open.start) }
     invariant if builder.open is some(open) { is_true_to(open, accepted) }
@@ -126,7 +125,6 @@ pub fn only_the_overtaken_are_late(
 
   var builder = Builder(rule, schedule), accepted = List<Call>(), observations = List<Observation>()
   for call in calls {
-    invariant builder.rule == rule and identical(builder.schedule, schedule)
     invariant if rule is :time(_) and schedule is none and builder.open is none {
       builder.reached is none
     }

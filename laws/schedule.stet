@@ -9,9 +9,6 @@ pub fn bars_stay_within_windows(rule: Rule, schedule: Schedule, calls: [Call]) -
 
   var builder = Builder(rule, schedule), accepted = List<Observation>(), finished = List<Bar>()
   for call in calls {
-    invariant identical(builder.schedule, schedule)
-    invariant every bar in finished { schedule.holds(bar) }
-
     var bars = make_call(edit builder, call, edit accepted) catch _ { continue }
     while bars.next() is some(bar) {
       invariant bars.lies_within(schedule)
@@ -48,7 +45,7 @@ pub fn a_close_is_final(rule: Rule, schedule: Schedule, calls: [Call]) -> Closin
 
   var builder = Builder(rule, schedule), accepted = List<Call>(), observations = List<Observation>()
   for call in calls {
-    invariant identical(builder.schedule, schedule)
+    // The builder has already moved past each close that a call has reached.
     invariant every each in accepted { not builder.has_close_by(each.time()) }
 
     _ = make_call(edit builder, call, edit observations) catch _ { continue }
@@ -73,16 +70,12 @@ pub fn time_bars_fill_the_windows(periods: Periods, schedule: Schedule, calls: [
   var accepted = List<Observation>()
   var finished = List<Bar>()
   for call in calls {
-    invariant builder.rule == :time(periods) and identical(builder.schedule, schedule)
-    invariant every bar in finished { schedule.has_period(bar, periods.length) }
-    invariant follow_each_other(finished, schedule)
     invariant if finished.last() is some(last) {
       builder.reached is not none and schedule.is_shut(last.end, builder.edge())
     }
 
     before = copy builder
     bars = make_call(edit builder, call, edit accepted) catch _ { continue }
-    prove before.edge() <= builder.edge()
     finished.append(read_time_bars(bars, before, builder, schedule, periods))
   }
 
