@@ -1,16 +1,16 @@
 # Notes
 
 ## Open questions about the spec
-- What should `size()` say of more bars than an Int can count? One call can do that: with volume bars of 1, a partial bar of quantity 0, and then an observation of the largest Int in a later window. For now the observation is accepted and every bar can be read, but `size()` is the largest Int, which is one too few. The other ways are to refuse the observation, or to give `size()` a wider type, which could break callers.
+- What should a change of target do when the open bar already holds more than the new target? The ticket allows any target, and has the open bar keep what it holds. But that bar could then never hold exactly its target (rule 2), and it can't be cut, since it doesn't keep its observations (rule 4). For now the rules win, and just that change is refused, as `:overfull`. The other ways are to let that one bar fill to its old target, or to hand it over too large, with a new mark and an exception to rule 2.
 
 ## Rules that must always hold
-1. No quantity is lost or made up: the quantities in all bars, including partial ones and the open one, equal the quantity accepted.
-2. A volume bar that a builder hands over holds exactly its target, even when one observation spans several bars, unless it's marked partial, and then it holds less. A partial bar doesn't count as a finished volume bar.
+1. No quantity is lost or made up: the quantities in all bars, including partial ones and the open one, equal the quantity accepted, however the target is changed.
+2. A volume bar that a builder hands over holds exactly its target, even when one observation spans several bars, unless it's marked partial, and then it holds less. Its target is the builder's when it's handed over. A partial bar doesn't count as a finished volume bar.
 3. An empty time bar is marked empty, and has no invented high or low.
 4. A bar's open, high, low and close are the first, highest, lowest and last values that went into it, and its average is weighted by their quantities.
 5. Time bars never overlap, and each observation is in the bar that covers its time. They have no gap within a window, or at all without a schedule.
-6. A combined bar sums up the observations behind its finer bars. So `coarsen` of count or volume bars, and `coarsen_by_time` of time bars, give the bars that the same observations would have made at the coarser size, marks included, once both have handed them over.
-7. An observation or a bar that's refused changes nothing.
+6. A combined bar sums up the observations behind its finer bars. So `coarsen` of count or volume bars, and `coarsen_by_time` of time bars, give the bars that the same observations would have made at the coarser size, marks included, once both have handed them over. Volume bars only have a coarser size while their target is unchanged.
+7. An observation, a bar or a change of target that's refused changes nothing.
 8. After any sequence of calls, the bars that a coarsener has returned, and its open one, are those that the whole-list call gives for the bars that it accepted. That call is `coarsen` for a factor, and `coarsen_by_time` for periods, with the same schedule.
 9. The quantities in those bars, including partial ones and the open one, equal the quantity of the bars that it accepted.
 10. With a schedule, every bar and its observations lie within one window.
@@ -28,6 +28,10 @@
 - A count, volume or range bar starts at its first observation and ends at its last.
 - An observation that's split is counted only in the bar where it begins, so the counts add up to the number of observations. A volume bar that holds only the excess has a count of 0.
 - An observation that exactly fills a volume bar leaves nothing in the next, and no bar is open until another arrives.
+- A new volume target applies to the open bar and all those after it, in later windows too. Bars that were already returned are untouched, read or not. Other builders refuse the change.
+- A new target that's exactly what the open bar holds finishes that bar, and the change returns it.
+- A change of target has no time, so what's late or closed stays as it was.
+- A call may finish more bars than an Int can count. It's accepted and every bar can be read, but `size()` stops at the largest Int.
 - `advance` does nothing with a time before the open time bar's end. Under the other rules it does nothing unless it reaches a close. An observation from before the time that it was given can still join the open bar.
 - `average()` rounds a tie to the even number, unless it's given another rounding.
 - `float_average()` is right to 15 digits, and is never below the low or above the high, taken as floats.
