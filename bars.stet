@@ -7,14 +7,16 @@ part bar, builder, coarsener, combine, combine_terms, finished, periods, schedul
 
 must not panic
 
-// Why an observation, a bar or a list of windows was refused.
+// Why an observation, a bar, a list of windows or a change of target was refused.
 pub type Problem =
-  | late(Moment)       // It starts before this time, which the series has reached.
-  | too_large          // A bar's quantity or count wouldn't fit in an Int.
-  | time_out_of_range  // Its period would start or end outside the range of a Moment.
-  | crosses(Moment)    // A bar is on both sides of this end of a coarser period or a window.
-  | closed(Moment)     // It starts at this time, which is in none of the schedule's windows.
-  | bad_window(Size)   // The window at this index, counting from 0, is the first that's wrong.
+  | late(Moment)        // It starts before this time, which the series has reached.
+  | too_large           // A bar's quantity or count wouldn't fit in an Int.
+  | time_out_of_range   // Its period would start or end outside the range of a Moment.
+  | crosses(Moment)     // A bar is on both sides of this end of a coarser period or a window.
+  | closed(Moment)      // It starts at this time, which is in none of the schedule's windows.
+  | bad_window(Size)    // The window at this index, counting from 0, is the first that's wrong.
+  | not_by_volume       // Only a builder of volume bars can be given a new target.
+  | overfull(Positive)  // The open bar already holds this quantity, which is above the new target.
 
 Problem is Shown {
   fn text(self) -> Text {
@@ -25,6 +27,8 @@ Problem is Shown {
       :crosses(boundary) => "a bar crosses the start of a period, at {boundary}"
       :closed(time) => "no window is open at {time}"
       :bad_window(at) => "the window at index {at} is empty, backward or out of order"
+      :not_by_volume => "only a builder of volume bars can be given a new target"
+      :overfull(held) => "the open bar already holds {held}, which is more than the new target"
     }
   }
 }

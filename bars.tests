@@ -7,4 +7,7 @@ test "each problem says what went wrong" {
     == "a bar crosses the start of a period, at 1970-01-01T12:00:00.000Z"
   expect "{Problem.closed(noon)}" == "no window is open at 1970-01-01T12:00:00.000Z"
   expect "{Problem.bad_window(1)}" == "the window at index 1 is empty, backward or out of order"
+  expect "{Problem.not_by_volume}" == "only a builder of volume bars can be given a new target"
+  expect "{Problem.overfull(60)}"
+    == "the open bar already holds 60, which is more than the new target"
 }

@@ -149,6 +149,45 @@ pub fn Builder.advance(edit self, now: Moment) -> Finished fails Problem {
   finished
 }
 
+// Gives a builder of volume bars a new target, for the open bar and all those after it. It returns
+// the open bar if that holds exactly the new target, and otherwise no bars.
+//
+// A target below what the open bar holds is refused, since that bar would be too large, and can't
+// be cut without its observations. A change that's refused leaves the builder as it was.
+pub fn Builder.set_target(edit self, target: Positive) -> Finished fails Problem {
+  claim never allocates
+  claim if old @rule is not :volume(_) {
+    fails :not_by_volume
+  } else if quantity_of(old @open) > target {
+    fails :overfull(held) and held == quantity_of(old @open)
+  } else {
+    succeeds
+  }
+
+  claim if fails { identical(self, old self) }
+  claim if succeeds {
+    identical(self, Builder { ..old self, rule: :volume(target), open: @open })
+  }
+
+  claim if succeeds {
+    if quantity_of(old @open) == target {
+      identical(result, Finished { first: old @open }) and @open is none
+    } else {
+      result.bars_left() == 0 and @open == old @open
+    }
+  }
+
+  claim if succeeds {
+    result.quantity() + quantity_of(@open) == quantity_of(old @open)
+  }
+
+  if @rule is not :volume(_) { fail :not_by_volume }
+  held = @open?.quantity() else 0
+  if held > target { fail :overfull(held) }
+  @rule = :volume(target)
+  if held == target { Finished { first: @open.take() } } else { Finished {} }
+}
+
 fn Builder.is_before_open_end(self, time: Moment) -> Bool { @open is some(bar) and time < bar.end }
 
 pub spec fn Builder.is_late(self, observation: Observation) -> Bool {

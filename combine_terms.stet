@@ -37,6 +37,7 @@ pub spec fn is_fault_of(problem: Problem, bars: [Bar]) -> Bool {
     :late(time) => any at in 1..bars.size { bars[at].start < time and bars[at - 1].end == time }
     :too_large => not fit_in_one(bars)
     :crosses(_) | :time_out_of_range | :closed(_) | :bad_window(_) => false
+    :not_by_volume | :overfull(_) => false
   }
 }
 
@@ -48,7 +49,7 @@ pub spec fn is_misfit_of(problem: Problem, bars: [Bar], periods: Periods) -> Boo
         and time.micros() == periods.start_micros(bar.start) + periods.length.micros()
     }
     :time_out_of_range => any bar in bars { not periods.can_cover(bar.start) }
-    :late(_) | :too_large | :closed(_) | :bad_window(_) => false
+    :late(_) | :too_large | :closed(_) | :bad_window(_) | :not_by_volume | :overfull(_) => false
   }
 }
 
