@@ -18,7 +18,7 @@ part laws/schedule
 part laws/time
 part laws/volume
 
-pub type Call = add(Observation) | advance(Moment)
+pub type Call = add(Observation) | advance(Moment) | set_target(Positive)
 
 // All that a builder has accepted, and the bars that it has made of it.
 pub data Outcome { accepted: List<Observation>, finished: List<Bar>, open: Bar? }
@@ -42,9 +42,11 @@ pub fn quantity_is_kept(rule: Rule, schedule: Schedule?, calls: [Call]) -> Outco
 }
 
 // A volume bar that's handed over holds exactly its target, unless it's partial, and then it holds
-// less, as the open one does. Without a schedule, none is partial.
-pub fn volume_bars_are_exact(target: Positive, schedule: Schedule?, calls: [Call]) -> Outcome {
-  claim every bar in result.finished {
+// less, as the open one does. Without a schedule, none is partial. A bar's target is the latest
+// that was accepted when it was handed over. That goes by the calls alone, and the builder reports
+// it.
+pub fn volume_bars_are_exact(first: Positive, schedule: Schedule?, calls: [Call]) -> Targeted {
+  claim every (bar, target) in result.finished {
     if bar.is_partial {
       schedule is not none and bar.quantity() < target
     } else {
@@ -52,23 +54,30 @@ pub fn volume_bars_are_exact(target: Positive, schedule: Schedule?, calls: [Call
     }
   }
 
-  claim quantity_of(result.open) < target
+  claim quantity_of(result.builder.open) < result.target
+  claim result.builder.rule == :volume(result.target)
 
-  var builder = Builder(:volume(target), schedule)
+  var builder = Builder(:volume(first), schedule), target = first
   var accepted = List<Observation>()
-  var finished = List<Bar>()
+  var finished = List<(Bar, Positive)>()
   for call in calls {
+    invariant builder.rule == :volume(target)
+
     var bars = make_call(edit builder, call, edit accepted) catch _ { continue }
+    if call is :set_target(next) { target = next }
     while bars.next() is some(bar) {
       invariant bars.each_holds(target)
       invariant if schedule is none { not bars.has_partial() }
 
-      finished.push(bar)
+      finished.push((bar, target))
     }
   }
 
-  Outcome { accepted, finished, open: builder.open }
+  Targeted { finished, builder, target }
 }
+
+// Each bar that a builder has handed over with its target, and the target that it was last given.
+pub data Targeted { finished: List<(Bar, Positive)>, builder: Builder, target: Positive }
 
 // Time bars cover one period each, with no gap or overlap, from the first observation to the last.
 // Each of them is true to the observations in its period.
@@ -85,6 +94,7 @@ pub fn time_bars_are_true(periods: Periods, calls: [Call]) -> Outcome {
 
   var builder = Builder(:time(periods)), accepted = List<Observation>(), finished = List<Bar>()
   for call in calls {
+    invariant builder.rule == :time(periods)
     invariant if builder.open is none { accepted.is_empty() and finished.is_empty() }
     invariant if builder.open is some(open) { is_unbroken(finished, periods, open.start) }
     invariant if builder.open is some(open) { is_true_to(open, accepted) }
@@ -125,6 +135,7 @@ pub fn only_the_overtaken_are_late(
 
   var builder = Builder(rule, schedule), accepted = List<Call>(), observations = List<Observation>()
   for call in calls {
+    invariant builder.rule == rule or (builder.rule is :volume(_) and rule is :volume(_))
     invariant if rule is :time(_) and schedule is none and builder.open is none {
       builder.reached is none
     }
@@ -132,7 +143,12 @@ pub fn only_the_overtaken_are_late(
     invariant builder.is_late(next)
       == any each in accepted { overtakes(each, next.time, rule, schedule) }
 
+    spec was_late = builder.is_late(next)
     _ = make_call(edit builder, call, edit observations) catch _ { continue }
+    prove builder.is_late(next) == (was_late or overtakes(call, next.time, rule, schedule)) by {
+      cases call
+    }
+
     accepted.push(call)
   }
 
@@ -157,6 +173,7 @@ spec fn overtakes(call: Call, time: Moment, rule: Rule, schedule: Schedule?) -> 
     } else {
       rule is :time(periods) and time.micros() < periods.start_micros(now)
     }
+    :set_target(_) => false
   }
 }
 
@@ -244,6 +261,7 @@ fn make_call(edit builder: Builder, call: Call, edit accepted: List<Observation>
       bars
     }
     :advance(now) => builder.advance(now)
+    :set_target(target) => builder.set_target(target)
   }
 }
 

@@ -56,6 +56,7 @@ pub fn count_bars_are_exact(target: Positive, schedule: Schedule?, calls: [Call]
   var accepted = List<Observation>()
   var finished = List<Bar>()
   for call in calls {
+    invariant builder.rule == :count(target)
     invariant count_of(builder.open) < target
 
     var bars = make_call(edit builder, call, edit accepted) catch _ { continue }
@@ -80,6 +81,7 @@ pub fn range_bars_are_full(limit: NonNegative, schedule: Schedule?, calls: [Call
   var accepted = List<Observation>()
   var finished = List<Bar>()
   for call in calls {
+    invariant builder.rule == :range(limit)
     invariant each_is_broken(finished, builder.open, limit)
 
     var bars = make_call(edit builder, call, edit accepted) catch _ { continue }

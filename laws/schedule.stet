@@ -36,7 +36,7 @@ spec fn is_within_a_window(bar: Bar, schedule: Schedule) -> Bool {
 // nothing more from before it is accepted.
 pub fn a_close_is_final(rule: Rule, schedule: Schedule, calls: [Call]) -> Closing {
   claim every window in schedule.windows {
-    if any call in result.accepted { window.close <= call.time() } {
+    if any call in result.accepted { call.time() is some(now) and window.close <= now } {
       result.builder.reached is some(time)
         and window.close <= time
         and if result.builder.open is some(bar) { window.close <= bar.start }
@@ -46,7 +46,9 @@ pub fn a_close_is_final(rule: Rule, schedule: Schedule, calls: [Call]) -> Closin
   var builder = Builder(rule, schedule), accepted = List<Call>(), observations = List<Observation>()
   for call in calls {
     // The builder has already moved past each close that a call has reached.
-    invariant every each in accepted { not builder.has_close_by(each.time()) }
+    invariant every each in accepted {
+      if each.time() is some(now) { not builder.has_close_by(now) }
+    }
 
     _ = make_call(edit builder, call, edit observations) catch _ { continue }
     accepted.push(call)

@@ -9,6 +9,7 @@ pub fn time_bars_sum_up_their_periods(periods: Periods, calls: [Call]) -> Outcom
 
   var builder = Builder(:time(periods)), accepted = List<Observation>(), finished = List<Bar>()
   for call in calls {
+    invariant builder.rule == :time(periods)
     invariant if builder.open is none { accepted.is_empty() and finished.is_empty() }
     invariant if builder.open is some(open) {
       every bar in finished { bar.end <= open.start }
@@ -59,15 +60,17 @@ pub fn time_bars_sum_up_their_periods(periods: Periods, calls: [Call]) -> Outcom
 // The first time bar covers the first call that's accepted, so none is made up from before that.
 // A refused call changes nothing, so those before `first` don't matter.
 pub fn time_bars_begin_with_the_first_call(periods: Periods, first: Call, later: [Call]) -> Bar? {
-  claim if periods.can_cover(first.time()) {
-    result is some(bar) and bar.start <= first.time() < bar.end
+  claim if first.time() is some(time) and periods.can_cover(time) {
+    result is some(bar) and bar.start <= time < bar.end
   }
 
   var builder = Builder(:time(periods)), accepted = List<Observation>()
   var bars = make_call(edit builder, first, edit accepted) catch _ { return none }
   if bars.next() is some(bar) { return bar }
   for call in later {
-    invariant builder.open is some(open) and open.start <= first.time() < open.end
+    invariant builder.open is some(open)
+      and first.time() is some(time)
+      and open.start <= time < open.end
 
     bars = make_call(edit builder, call, edit accepted) catch _ { continue }
     if bars.next() is some(bar) { return bar }
@@ -76,10 +79,12 @@ pub fn time_bars_begin_with_the_first_call(periods: Periods, first: Call, later:
   builder.open
 }
 
-spec fn Call.time(self) -> Moment {
+// A change of target has no time of its own.
+spec fn Call.time(self) -> Moment? {
   match self {
     :add(observation) => observation.time
     :advance(now) => now
+    :set_target(_) => none
   }
 }
 

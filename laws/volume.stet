@@ -3,8 +3,11 @@
 part of proved
 
 // With the observations' quantities laid end to end, each volume bar sums up the next `target`
-// units. So every unit is in one bar, at the value that it was observed with.
+// units. So every unit is in one bar, at the value that it was observed with. This is for a target
+// that's never changed.
 pub fn volume_bars_sum_up_their_units(target: Positive, calls: [Call]) -> Outcome {
+  require not calls.any(call => call is :set_target(_))
+
   claim every at, bar in result.finished { holds_units(bar, result.accepted, at * target, target) }
   claim holds_units(result.open, result.accepted, result.finished.size * target, target)
   claim result.finished.size == received(result.accepted) / target
