@@ -73,3 +73,151 @@ spec fn stretch(observations: [Observation], from: Int, size: Positive) -> Stret
   piece = Observation { ..last, quantity: min(end, from + size) - max(start, from) }
   Stretch { pieces: before.pieces + [piece], begun: before.begun + if begins_here { 1 } else { 0 } }
 }
+
+// However the target is changed, the volume bars are the observations cut up in order, with none
+// left over. So every unit is in one bar, at the value that it was observed with.
+pub fn volume_bars_share_out_the_units(target: Positive, calls: [Call]) -> Outcome {
+  claim is_cut_from(result.open, result.accepted)
+  claim are_cut_from(result.finished, left_by(result.open, result.accepted))
+
+  var builder = Builder(:volume(target)), accepted = List<Observation>(), finished = List<Bar>()
+  for call in calls {
+    invariant builder.rule is :volume(_) and builder.schedule is none
+    invariant is_cut_from(builder.open, accepted)
+    invariant are_cut_from(finished, left_by(builder.open, accepted))
+
+    spec before = builder.open
+    spec earlier = accepted
+    var bars = make_call(edit builder, call, edit accepted) catch _ { continue }
+    :add(observation) = call else {
+      if only_bar(edit bars) is some(bar) { finished.push(bar) }
+      continue
+    }
+
+    first = bars.next() else {
+      proof a_piece_joins(before, earlier, observation, builder.open)
+      continue
+    }
+
+    spec piece = Observation { ..observation, quantity: first.quantity() - quantity_of(before) }
+    spec var used: Int = piece.quantity
+    proof a_piece_joins(before, earlier, piece, first)
+    finished.push(first)
+    spec repeated = bars.repeated()
+    while bars.next() is some(bar) {
+      invariant bars.repeated() == repeated and is_excess_of(repeated, observation)
+      invariant used > 0
+        and used + bars.quantity() + quantity_of(builder.open) == observation.quantity
+      invariant are_cut_from(finished, earlier + [part_of(observation, used)])
+
+      proof an_excess_follows(earlier, observation, used, bar)
+      spec used += bar.quantity()
+      finished.push(bar)
+    }
+
+    if builder.open is some(open) {
+      proof an_excess_follows(earlier, observation, used, open)
+    }
+  }
+
+  Outcome { accepted, finished, open: builder.open }
+}
+
+// Whether the last bar is cut from the end of the observations, and so on back to the first of
+// each.
+spec fn are_cut_from(bars: [Bar], observations: [Observation]) -> Bool {
+  last = bars.last() else return observations.is_empty()
+  is_cut_from(last, observations)
+    and are_cut_from(bars[..bars.size - 1], left_by(last, observations))
+}
+
+// Whether a bar is that of as many of the last observations as it counts, after any excess of the
+// one before them.
+spec fn is_cut_from(bar: Bar?, observations: [Observation]) -> Bool {
+  cut = observations.size - count_of(bar)
+  if cut < 0 { return false }
+  excess = quantity_of(bar) - received(observations[cut..])
+  if excess == 0 { return is_bar_of(bar, observations[cut..]) }
+  split = observations.get(cut - 1) else return false
+  0 < excess < split.quantity and is_bar_of(bar, [part_of(split, excess)] + observations[cut..])
+}
+
+// What's left of the observations once a bar has been cut from their end.
+spec fn left_by(bar: Bar?, observations: [Observation]) -> [Observation] {
+  cut = observations.size - count_of(bar)
+  split = observations.get(cut - 1) else return []
+  excess = quantity_of(bar) - received(observations[cut..])
+  if excess == 0 { return observations[..cut] }
+  observations[..cut - 1] + [part_of(split, split.quantity - excess)]
+}
+
+spec fn part_of(observation: Observation, quantity: Int) -> Observation {
+  Observation { ..observation, quantity: max(0, min(quantity, observation.quantity)) }
+}
+
+// Whether a bar holds nothing but a later piece of an observation.
+spec fn is_excess_of(bar: Bar?, observation: Observation) -> Bool {
+  count_of(bar) == 0
+    and quantity_of(bar) > 0
+    and is_bar_of(bar, [Observation { ..observation, quantity: bar?.summary?.quantity else 0 }])
+}
+
+// A bar that takes in the start of one more observation still begins where it did.
+proof fn a_piece_joins(before: Bar?, earlier: [Observation], piece: Observation, after: Bar?) {
+  require is_cut_from(before, earlier), is_extended_by(before, piece, after)
+
+  claim is_cut_from(after, earlier + [piece])
+  claim left_by(after, earlier + [piece]) == left_by(before, earlier)
+
+  cut = earlier.size - count_of(before)
+  all = earlier + [piece]
+  prove all[cut..] == earlier[cut..] + [piece]
+  prove all[..cut] == earlier[..cut]
+  excess = quantity_of(before) - received(earlier[cut..])
+  prove excess == quantity_of(after) - received(all[cut..])
+  if excess == 0 {
+    one_more_is_summed_up(before, earlier[cut..], piece, after)
+  } else {
+    carried = [part_of(earlier[cut - 1], excess)]
+    one_more_is_summed_up(before, carried + earlier[cut..], piece, after)
+    prove carried + all[cut..] == (carried + earlier[cut..]) + [piece]
+    prove all[..cut - 1] == earlier[..cut - 1]
+  }
+}
+
+proof fn one_more_is_summed_up(
+  before: Bar?,
+  pieces: [Observation],
+  piece: Observation,
+  after: Bar?,
+) {
+  require is_bar_of(before, pieces), is_extended_by(before, piece, after)
+
+  claim is_bar_of(after, pieces + [piece])
+}
+
+spec fn is_extended_by(before: Bar?, piece: Observation, after: Bar?) -> Bool {
+  seen = before?.summary else return count_of(after) == 1 and is_bar_of(after, [piece])
+  bar = after else return false
+  now = bar.summary else return false
+  bar.start == seen.first_time
+    and bar.end == piece.time
+    and now.first_time == seen.first_time
+    and now.last_time == piece.time
+    and now.open == seen.open
+    and now.high == max(seen.high, piece.value)
+    and now.low == min(seen.low, piece.value)
+    and now.close == piece.value
+    and now.count == seen.count + 1
+    and now.quantity == seen.quantity + piece.quantity
+    and now.weighted_sum == seen.weighted_sum + piece.value * piece.quantity
+}
+
+// A bar of an observation's excess begins where the units that have been used end.
+proof fn an_excess_follows(earlier: [Observation], observation: Observation, used: Int, bar: Bar) {
+  require is_excess_of(bar, observation), 0 < used <= observation.quantity - bar.quantity()
+
+  spec taken = earlier + [part_of(observation, used + bar.quantity())]
+  claim is_cut_from(bar, taken)
+  claim left_by(bar, taken) == earlier + [part_of(observation, used)]
+}
