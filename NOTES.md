@@ -28,10 +28,6 @@
 - A count, volume or range bar starts at its first observation and ends at its last.
 - An observation that's split is counted only in the bar where it begins, so the counts add up to the number of observations. A volume bar that holds only the excess has a count of 0.
 - An observation that exactly fills a volume bar leaves nothing in the next, and no bar is open until another arrives.
-- A new volume target applies to the open bar and all those after it, in later windows too. Bars that were already returned are untouched, read or not. Other builders refuse the change.
-- A new target that's exactly what the open bar holds finishes that bar, and the change returns it.
-- A change of target has no time, so what's late or closed stays as it was.
-- A call may finish more bars than an Int can count. It's accepted and every bar can be read, but `size()` stops at the largest Int.
 - `advance` does nothing with a time before the open time bar's end. Under the other rules it does nothing unless it reaches a close. An observation from before the time that it was given can still join the open bar.
 - `average()` rounds a tie to the even number, unless it's given another rounding.
 - `float_average()` is right to 15 digits, and is never below the low or above the high, taken as floats.

@@ -39,6 +39,7 @@ demo/main.stet is a longer program, which makes each kind of bar.
 |-|-|
 | `builder.add(observation)` | Returns the bars that the observation finished. Its value is any Int, and its quantity any Int from 0 up. Check a quantity from outside with `NonNegative.of(n)`, since a negative one panics. |
 | `builder.advance(now)` | Returns the time bars that have ended by `now`, or under another rule, the bar that a close has ended. Call it from a timer, so that bars finish while nothing is observed. Pass the time less your feed's longest delay, or observations that are still on their way will be late. |
+| `builder.set_target(5000)` | Gives a builder of volume bars a new target, which `builder.rule` then reports. It returns the open bar if that holds exactly the new target, and it's refused if that holds more. See Changing the volume target. |
 | `builder.open` | The bar that's being filled, if any. Read it when your data ends, or you'll miss the last stretch. |
 | `coarsener.add(bar)` | Takes one finished bar, and returns the coarser bars that it finished, oldest first. `Coarsener(:factor(10))` groups bars as `coarsen` does, and `Coarsener(:time(Periods(1h)))` as `coarsen_by_time` does. With periods or a schedule it can return two: the one that was open, and the new bar's own. |
 | `coarsener.open` | The coarser bar that's being filled. There's none before the first bar, or after one that ended its group or reached the end of its period. |
@@ -52,6 +53,8 @@ A `Bar` has a `start`, an `end`, a `summary`, which is none if it `is_empty()`, 
 
 `add` and `advance` take constant memory, and without a schedule, constant time. The bars that they return are only made as you loop over them, and to loop twice, you loop over a `copy`. A wild quantity or time can still finish billions, so if you don't trust your feed, look at the result's `size()` before you call its `list()`. A time far in the future also makes the observations after it late, so check such a feed's times before you add them.
 
+`size()` stops at the largest Int, and one call can finish a bar more than that: with a schedule and a target of 1, a partial bar of quantity 0, and then the bars of an observation of the largest Int. The observation is accepted and every bar can be read, but `size()` is one too few until you've read the first.
+
 A call that's refused fails with a `Problem`:
 
 | Problem | Why |
@@ -62,6 +65,48 @@ A call that's refused fails with a `Problem`:
 | `:crosses(time)` | A bar that was given to `coarsen_by_time`, or to a coarsener with periods, is in two of its periods. With a factor and a schedule, a bar runs past its window's close. An observation at that very time counts as past it. |
 | `:closed(time)` | An observation, or the start of a bar, is in none of the schedule's windows, and isn't late. |
 | `:bad_window(index)` | A window that was given to `Schedule` doesn't close after it opens, or opens before the previous one closes. This is the first such, counting from 0. |
+| `:not_by_volume` | `set_target` was called on a builder of time, count or range bars. |
+| `:overfull(held)` | `set_target` was given less than the open bar already holds, which is `held`. |
+
+## Changing the volume target
+`set_target` takes any positive target, with or without a schedule. The open bar keeps what it holds and fills up to the new target, and so do the bars after it, in later windows too. A change has no time, so what's late or closed stays as it was. Bars that earlier calls returned are untouched, even if you haven't read them yet.
+
+| The open bar holds | The change |
+|-|-|
+| Less than the new target, or there's none | Returns no bars. |
+| Exactly the new target | Finishes that bar, and returns it. So loop over the result, as you do with `add`. |
+| More than the new target | Is refused as `:overfull(held)`, and the old target stays. The bar would be too large, and it can't be cut, since it doesn't keep its observations. |
+
+After `:overfull(held)`, you can wait until the open bar holds little enough. Or you can end that bar at once, at the size that it has, by making `held` the target first:
+
+```stet
+import local/bars { Builder, Finished, Observation }
+
+fn print(take finished: Finished) {
+  for bar in take finished { Console.print("a bar of {bar.quantity()}") }
+}
+
+fn main() {
+  var builder = Builder(:volume(100))
+  print(builder.add(Observation { time: Moment.from_seconds(1), value: 10, quantity: 60 }))
+  print(builder.set_target(150))
+  print(builder.add(Observation { time: Moment.from_seconds(2), value: 20, quantity: 170 }))
+
+  print(builder.set_target(50) catch :overfull(held) {
+    print(builder.set_target(held))
+    builder.set_target(50)
+  })
+
+  print(builder.add(Observation { time: Moment.from_seconds(3), value: 30, quantity: 50 }))
+}
+```
+```text
+a bar of 150
+a bar of 80
+a bar of 50
+```
+
+A bar doesn't record its target, and `coarsen` only counts bars. So bars of 10, 10 and 30 make one of 50, by a factor of 3.
 
 ## Minutes and hours from one feed
 ```stet
@@ -144,12 +189,12 @@ With or without a schedule, a bar that's made by a factor or by `combine` is par
 Everything after the last window is closed, so list windows as far ahead as your program will run. A long schedule doesn't slow the calls: their time grows only with the windows that they pass, and builders share a schedule without copying it.
 
 ## What's proved
-For any sequence of calls to a builder, including refused ones, with or without a schedule (proved.stet and laws/):
+For any sequence of calls to a builder, including refused ones and changes of target, with or without a schedule (proved.stet and laws/):
 - The quantities in all bars, including partial ones and the open one, equal the quantity of the observations that were accepted.
 - A bar's open, high, low and close are the first, highest, lowest and last values that went into it. Its times, count, quantity and weighted sum are those of the same observations. For volume bars with a schedule, that's only tested.
 - Without a schedule, time bars cover one period each, with no gap or overlap, from that of the first call that's accepted. Every accepted observation goes into the one that covers its time, and a bar is empty exactly when nothing was observed in its period.
 - Count bars take the observations in order. One that's handed over has exactly its target, unless it's partial, and then it has fewer, as the open one does.
-- A volume bar that's handed over holds exactly its target, unless it's partial, and then it holds less, as the open one does. Without a schedule, volume bars take the units of quantity in order, each at the value that it was observed with.
+- A volume bar that's handed over holds exactly its target, unless it's partial, and then it holds less, as the open one does. Its target is the latest that the builder had accepted by then, which is the one that the builder reports. Without a schedule, volume bars take the units of quantity in order, each at the value that it was observed with.
 - Range bars take the observations in order. None is wider than the limit, and each that isn't partial ends only because the next value didn't fit.
 - An observation is refused as late exactly when a later one was accepted, or `advance` has moved on to a later period or reached a later close.
 
@@ -160,9 +205,10 @@ With a schedule, also (laws/schedule.stet):
 
 For each call to a builder (builder.stet):
 - An observation that isn't late is refused as closed exactly when it's in none of a schedule's windows. Otherwise it's refused only if its bar's quantity or count wouldn't fit in an Int, or, without a schedule, its period wouldn't fit in a Moment's range. `advance` is refused only for that last reason.
+- A change of target is refused exactly when the builder isn't one of volume bars, or its open bar holds more than the new target. Otherwise it changes only the target, and hands over the open bar, unaltered, just if that holds exactly the new one.
 - A refusal leaves the builder as it was. So does an `advance` to a time before the open time bar's end, or under another rule, one that reaches no new close.
 - A partial bar is only returned by a call that reaches a new close.
-- `add` and `advance` never allocate.
+- `add`, `advance` and `set_target` never allocate.
 
 For combining without a schedule (combine.stet and laws/combining.stet):
 - `combine` merges all the bars, `coarsen` each group of them, and `coarsen_by_time` those that start in each period. Their total quantity is kept.
@@ -190,11 +236,12 @@ The proofs about a series read its bars with `next()`. Reading them with `for` o
 - The value of `float_average()`, and that it's between the low and the high.
 - That two ways of making a series give the same bars: coarsening time, count or volume bars against building them at the coarser size, marks included, and calling `advance` against waiting for later observations. No proof compares them.
 - With a schedule, where a series of time bars begins, and that a coarser bar sums up the observations behind it.
+- That bars which are read after a change of target are those that were returned before it.
 - The text of each problem.
 - That coarsening accepts bars whose total doesn't fit in an Int, as long as each coarser bar's does.
 - That a call which finishes billions of bars returns at once, and that a long schedule doesn't slow a call.
 
-Each rule is also compared with a plain model, on small series in good order (tests/model.tests), and on ones with late calls and numbers of any size (tests/hostile.tests, and tests/hostile_bars.tests for coarsening, with and without a schedule). tests/scheduled_model.tests does that for a builder with a schedule. test/readme.py runs the three programs on this page.
+Each rule is also compared with a plain model, on small series in good order (tests/model.tests), and on ones with late calls and numbers of any size (tests/hostile.tests, and tests/hostile_bars.tests for coarsening, with and without a schedule). tests/scheduled_model.tests does that for a builder with a schedule, and tests/target_model.tests for one whose target changes. test/readme.py runs the four programs on this page.
 
 ## What's checked at run time
 If you build a `Bar` or a `Summary` yourself, such as from saved data, it's checked as it's built. It panics if its times are out of order, or its open, close or average isn't between its low and its high. A period, a count, a volume or a factor that isn't positive panics too, as does a negative range. `Positive.of(n)` checks a number from outside.
