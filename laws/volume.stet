@@ -172,16 +172,15 @@ proof fn a_piece_joins(before: Bar?, earlier: [Observation], piece: Observation,
   cut = earlier.size - count_of(before)
   all = earlier + [piece]
   prove all[cut..] == earlier[cut..] + [piece]
-  prove all[..cut] == earlier[..cut]
   excess = quantity_of(before) - received(earlier[cut..])
   prove excess == quantity_of(after) - received(all[cut..])
+
+  // The bar's pieces are the observations that it counts, after any excess of the one before.
   if excess == 0 {
     one_more_is_summed_up(before, earlier[cut..], piece, after)
   } else {
     carried = [part_of(earlier[cut - 1], excess)]
     one_more_is_summed_up(before, carried + earlier[cut..], piece, after)
-    prove carried + all[cut..] == (carried + earlier[cut..]) + [piece]
-    prove all[..cut - 1] == earlier[..cut - 1]
   }
 }
 
