@@ -191,12 +191,13 @@ Everything after the last window is closed, so list windows as far ahead as your
 ## What's proved
 For any sequence of calls to a builder, including refused ones and changes of target, with or without a schedule (proved.stet and laws/):
 - The quantities in all bars, including partial ones and the open one, equal the quantity of the observations that were accepted.
-- A bar's open, high, low and close are the first, highest, lowest and last values that went into it. Its times, count, quantity and weighted sum are those of the same observations. For volume bars with a schedule, that's only tested.
-- Without a schedule, time bars cover one period each, with no gap or overlap, from that of the first call that's accepted. Every accepted observation goes into the one that covers its time, and a bar is empty exactly when nothing was observed in its period.
-- Count bars take the observations in order. One that's handed over has exactly its target, unless it's partial, and then it has fewer, as the open one does.
-- A volume bar that's handed over holds exactly its target, unless it's partial, and then it holds less, as the open one does. Its target is the latest that the builder had accepted by then, which is the one that the builder reports. Without a schedule, volume bars take the units of quantity in order, each at the value that it was observed with.
+- A bar sums up the observations that went into it: their first, highest, lowest and last values, their first and last times, and their count, quantity and weighted sum. An observation that's split is counted only in the bar where it begins. For volume bars with a schedule, this rule is only tested.
+- Without a schedule, time bars cover one period each, with no gap or overlap, starting with the period of the first call that's accepted. Every accepted observation goes into the bar that covers its time, and a bar is empty exactly when nothing was observed in its period.
+- Count bars take the observations in order. One that's handed over has exactly its target, unless it's partial. Partial bars and the open bar have fewer.
+- A volume bar that's handed over holds exactly the target then in force, unless it's partial. Partial bars and the open bar hold less. The target in force is the last one that the builder accepted, and `builder.rule` reports it.
+- Without a schedule, volume bars take the units of quantity in order, each at the value that it was observed with.
 - Range bars take the observations in order. None is wider than the limit, and each that isn't partial ends only because the next value didn't fit.
-- An observation is refused as late exactly when a later one was accepted, or `advance` has moved on to a later period or reached a later close.
+- An observation is refused as late exactly when a later one was accepted, or `advance` has reached a close after it or, for time bars, a later period.
 
 With a schedule, also (laws/schedule.stet):
 - Every bar and its observations lie within one window.
@@ -205,9 +206,9 @@ With a schedule, also (laws/schedule.stet):
 
 For each call to a builder (builder.stet):
 - An observation that isn't late is refused as closed exactly when it's in none of a schedule's windows. Otherwise it's refused only if its bar's quantity or count wouldn't fit in an Int, or, without a schedule, its period wouldn't fit in a Moment's range. `advance` is refused only for that last reason.
-- A change of target is refused exactly when the builder isn't one of volume bars, or its open bar holds more than the new target. Otherwise it changes only the target, and hands over the open bar, unaltered, just if that holds exactly the new one.
+- A change of target is refused exactly when the builder isn't one of volume bars, or its open bar holds more than the new target. One that's accepted hands over the open bar, unaltered, if that holds exactly the new target. It changes nothing else but the target.
 - A refusal leaves the builder as it was. So does an `advance` to a time before the open time bar's end, or under another rule, one that reaches no new close.
-- A partial bar is only returned by a call that reaches a new close.
+- A partial bar is only returned by a call that reaches a new close. For empty time bars without a schedule, it's only tested that they aren't partial.
 - `add`, `advance` and `set_target` never allocate.
 
 For combining without a schedule (combine.stet and laws/combining.stet):
@@ -218,24 +219,25 @@ For combining without a schedule (combine.stet and laws/combining.stet):
 - The problem that a refusal names is one that the bars have, at the time that it gives.
 
 For any sequence of calls to a coarsener, including refused ones, with or without a schedule (coarsener.stet and laws/coarsening.stet):
-- The bars that it has returned, and its open one, are those that `coarsen` or `coarsen_by_time` gives for the bars that it accepted.
+- The bars that it has returned, and its open one, are those that `coarsen` or `coarsen_by_time` gives for the bars that it accepted. With a schedule, it's only tested that these sum up the observations behind them.
 - The quantities in those bars, including partial ones and the open one, equal the quantity of the bars that it accepted.
 - With a schedule, each of those bars and its observations lie within one window.
-- It refuses a bar exactly when that call refuses the accepted bars followed by this one, and with the same problem.
+- It refuses a bar exactly when `coarsen` or `coarsen_by_time` refuses the accepted bars followed by this one, and with the same problem.
 - A refusal leaves it as it was, and `add` never allocates.
 
 And:
 - `average()` is the whole number nearest to `weighted_sum / quantity`, or the even one in a tie. Given another rounding, it rounds that way. It's always less than 1 away, and between the low and the high. It and `float_average()` are none exactly when the quantity is 0.
 - A list of windows is refused exactly when one doesn't close after it opens, or opens before the previous one closes, and the problem names the first.
 - Without a schedule, periods are counted from the origin that you give, or else from the start of 1970.
-- Nothing in the package panics or overflows.
+- Nothing in the package panics or overflows. But your own code panics if it passes a bad value, such as a negative quantity: see What's checked at run time.
 
 The proofs about a series read its bars with `next()`. Reading them with `for` or `list()` goes through Stet's own library, which they take on trust.
 
 ## What's only tested
+Besides the three gaps that are named above:
 - The value of `float_average()`, and that it's between the low and the high.
 - That two ways of making a series give the same bars: coarsening time, count or volume bars against building them at the coarser size, marks included, and calling `advance` against waiting for later observations. No proof compares them.
-- With a schedule, where a series of time bars begins, and that a coarser bar sums up the observations behind it.
+- With a schedule, where a series of time bars begins.
 - That bars which are read after a change of target are those that were returned before it.
 - The text of each problem.
 - That coarsening accepts bars whose total doesn't fit in an Int, as long as each coarser bar's does.
@@ -244,4 +246,4 @@ The proofs about a series read its bars with `next()`. Reading them with `for` o
 Each rule is also compared with a plain model, on small series in good order (tests/model.tests), and on ones with late calls and numbers of any size (tests/hostile.tests, and tests/hostile_bars.tests for coarsening, with and without a schedule). tests/scheduled_model.tests does that for a builder with a schedule, and tests/target_model.tests for one whose target changes. test/readme.py runs the four programs on this page.
 
 ## What's checked at run time
-If you build a `Bar` or a `Summary` yourself, such as from saved data, it's checked as it's built. It panics if its times are out of order, or its open, close or average isn't between its low and its high. A period, a count, a volume or a factor that isn't positive panics too, as does a negative range. `Positive.of(n)` checks a number from outside.
+If you build a `Bar` or a `Summary` yourself, such as from saved data, it's checked as it's built. It panics if its times are out of order, or its open, close or average isn't between its low and its high. A period, a target or a factor that isn't positive panics too, even in `set_target`, as does a negative quantity or range. `Positive.of(n)` and `NonNegative.of(n)` check a number from outside.
