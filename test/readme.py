@@ -1,18 +1,51 @@
 #!/usr/bin/env python3
-# Runs each program in README.md, and compares what it prints with the text that's shown below it.
+# Runs each program in README.md as it's shown, and with the changes that its readers would make.
 
 import pathlib
 import re
 import subprocess
+import unittest
 
 readme = pathlib.Path("README.md").read_text()
-examples = re.findall(r"```stet\n(.*?)```\n```text\n(.*?)```", readme, re.DOTALL)
-assert 0 < len(examples) == readme.count("```stet"), "each program needs its output below it"
 
-source = pathlib.Path("tmp/readme.stet")
-source.parent.mkdir(exist_ok=True)
-for program, shown in examples:
+
+def examples_in(text):
+    """Returns each program, with the output that's shown below it."""
+    return re.findall(r"```stet\n(.*?)```\n```text\n(.*?)```", text, re.DOTALL)
+
+
+def program_under(heading):
+    section = readme.partition(f"# {heading}\n")[2].partition("\n## ")[0]
+    assert len(examples_in(section)) == 1, f"README.md needs one program under {heading}"
+    return examples_in(section)[0][0]
+
+
+def run(program):
+    source = pathlib.Path("tmp/readme.stet")
+    source.parent.mkdir(exist_ok=True)
+
     # In a subfolder, `import bars` sees just what a user would, without a slow `stet add`.
     source.write_text(program.replace("import local/bars", "import bars"))
-    printed = subprocess.check_output(["stet", "run", source], text=True)
-    assert printed == shown, f"README.md shows:\n{shown}but its program prints:\n{printed}"
+    return subprocess.check_output(["stet", "run", source], text=True)
+
+
+class AsShown(unittest.TestCase):
+    def test_each_program_prints_what_is_shown_below_it(self):
+        self.assertEqual(len(examples_in(readme)), readme.count("```stet"))
+        for program, shown in examples_in(readme):
+            self.assertEqual(run(program), shown)
+
+
+class StoppingEarly(unittest.TestCase):
+    def test_the_first_section_warns_of_unread_bars(self):
+        first_section = readme.partition("\n## ")[0]
+        self.assertTrue(re.search("once.*unread are lost", first_section), "it has no warning")
+
+    def test_the_bar_whose_save_failed_is_saved_later_with_the_rest(self):
+        printed = run(program_under("Stopping early"))
+        self.assertIn("bars left: 2", printed)
+        saved = re.findall(r"saved quantity (\d+), average (\d+)", printed)
+        self.assertEqual(saved, [("100", "10")] * 3 + [("100", "15")])
+
+
+unittest.main()

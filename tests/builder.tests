@@ -34,6 +34,21 @@ test "the largest observation makes its volume bars only as they're read" {
   expect finished.size() == Int.max_value() - 3
 }
 
+test "a caller can stop reading a call's bars, and read the rest after a later call" {
+  var builder = Builder(:volume(100))
+  var earlier = builder.add(seen(1, 10, 350))
+  expect earlier.size() == 3
+  expect earlier.next()?.quantity() == 100
+  expect earlier.size() == 2
+
+  later = builder.add(seen(2, 20, 50)).list()
+  expect later.map(bar => (show(bar), bar.summary?.average())) == [("1-2 10/20/10/20 x100", 15)]
+  expect builder.open is none
+
+  rest = (take earlier).list()
+  expect rest.map(bar => (bar.quantity(), bar.summary?.average())) == [(100, 10), (100, 10)]
+}
+
 test "a volume bar doesn't overflow, however large its target" {
   most = Int.max_value()
   series = build(:volume(most), [seen(1, most, most - 1), seen(2, most, most)])
