@@ -41,6 +41,50 @@ pub fn quantity_is_kept(rule: Rule, schedule: Schedule?, calls: [Call]) -> Outco
   Outcome { accepted, finished, open: builder.open }
 }
 
+// The same goes for a caller who reads only so many of each call's bars, keeps the rest, and reads
+// them after all the calls.
+pub fn stopping_early_loses_nothing(
+  rule: Rule,
+  schedule: Schedule?,
+  calls: [(Call, Size)],
+) -> Outcome {
+  claim total_quantity(result.finished) + quantity_of(result.open) == received(result.accepted)
+
+  var builder = Builder(rule, schedule), accepted = List<Observation>(), finished = List<Bar>()
+  var kept = List<Finished>()
+  for (call, most_read) in calls {
+    invariant total_quantity(finished) + unread(kept) + quantity_of(builder.open)
+      == received(accepted)
+
+    var bars = make_call(edit builder, call, edit accepted) catch _ { continue }
+    spec total = total_quantity(finished) + bars.quantity()
+    for _ in 0..most_read {
+      invariant total_quantity(finished) + bars.quantity() == total
+
+      finished.push(bars.next() else break)
+    }
+
+    kept.push(bars)
+  }
+
+  for at in 0..kept.size {
+    invariant total_quantity(finished) + unread(kept[at..]) + quantity_of(builder.open)
+      == received(accepted)
+
+    var bars = copy kept[at]
+    spec total = total_quantity(finished) + bars.quantity()
+    while bars.next() is some(bar) {
+      invariant total_quantity(finished) + bars.quantity() == total
+
+      finished.push(bar)
+    }
+  }
+
+  Outcome { accepted, finished, open: builder.open }
+}
+
+spec fn unread(kept: [Finished]) -> Int { kept.sum(bars => bars.quantity()) }
+
 // A volume bar that's handed over holds exactly its target, unless it's partial, and then it holds
 // less, as the open one does. Without a schedule, none is partial. A bar's target is the latest
 // that was accepted when it was handed over. That goes by the calls alone, and the builder reports

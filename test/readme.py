@@ -1,7 +1,9 @@
 #!/usr/bin/env python3
 # Runs each program in README.md as it's shown, and with the changes that its readers would make.
 
+import fractions
 import pathlib
+import random
 import re
 import subprocess
 import unittest
@@ -18,6 +20,17 @@ def program_under(heading):
     section = readme.partition(f"# {heading}\n")[2].partition("\n## ")[0]
     assert len(examples_in(section)) == 1, f"README.md needs one program under {heading}"
     return examples_in(section)[0][0]
+
+
+def changed(program, old, new):
+    assert program.count(old) == 1, f"the program should have `{old}` once"
+    return program.replace(old, new)
+
+
+def drawn_feed(rng):
+    """Returns a few trades in order, each as (second, value, quantity)."""
+    seconds = sorted(rng.choices(range(10), k=rng.randint(1, 8)))
+    return [(at, rng.randint(1, 99), rng.choice([0, 100, rng.randint(1, 450)])) for at in seconds]
 
 
 def run(program):
@@ -46,6 +59,21 @@ class StoppingEarly(unittest.TestCase):
         self.assertIn("bars left: 2", printed)
         saved = re.findall(r"saved quantity (\d+), average (\d+)", printed)
         self.assertEqual(saved, [("100", "10")] * 3 + [("100", "15")])
+
+    def test_each_bar_is_saved_once_and_in_order_whichever_saves_fail(self):
+        rng = random.Random(1)
+        for _ in range(12):
+            feed, failing = drawn_feed(rng), rng.sample(range(1, 15), rng.randint(1, 9))
+            program = program_under("Stopping early")
+            program = changed(program, "[(1, 10, 350), (2, 20, 50)]", str(feed))
+            printed = run(changed(program, "[2, 3]", str(failing)))
+
+            units = [value for _, value, quantity in feed for _ in range(quantity)]
+            totals = [sum(units[end - 100 : end]) for end in range(100, len(units) + 1, 100)]
+            expected = [("100", str(round(fractions.Fraction(total, 100)))) for total in totals]
+            saved = re.findall(r"saved quantity (\d+), average (\d+)", printed)
+            self.assertEqual(saved, expected, (feed, failing))
+            self.assertIn(f"still open: {len(units) % 100}\n", printed)
 
 
 unittest.main()
