@@ -4,7 +4,7 @@
 - What should a change of target do when the open bar already holds more than the new target? The ticket allows any target, and has the open bar keep what it holds. But that bar could then never hold exactly its target (rule 2), and it can't be cut, since it doesn't keep its observations (rule 4). For now the rules win, and just that change is refused, as `:overfull`. The other ways are to let that one bar fill to its old target, or to hand it over too large, with a new mark and an exception to rule 2.
 
 ## Rules that must always hold
-1. No quantity is lost or made up: the quantities in all bars, including partial ones and the open one, equal the quantity accepted, however the target is changed.
+1. No quantity is lost or made up: the quantities in all bars, including partial ones and the open one, equal the quantity accepted, however the target is changed. A call hands its bars over once, so that counts those which the caller has yet to read. A caller who follows README.md can account for every unit, even after stopping early.
 2. A volume bar that a builder hands over holds exactly its target, even when one observation spans several bars, unless it's marked partial, and then it holds less. Its target is the builder's when it's handed over. A partial bar doesn't count as a finished volume bar.
 3. An empty time bar is marked empty, and has no invented high or low.
 4. A bar's open, high, low and close are the first, highest, lowest and last values that went into it, and its average is weighted by their quantities.

@@ -24,6 +24,8 @@ fn main() {
 30 carried forward
 ```
 
+**A call hands its bars over once, and those that are dropped unread are lost.** They're no longer in the builder, and no later call returns them. Leaving a `for` early drops the rest, whether by `break`, `return` or a failure in its body, and `_ = builder.add(…)` drops them all. That goes for every call of a builder or a coarsener. If you may have to stop, as when saving a bar fails, see Stopping early.
+
 demo/main.stet is a longer program, which makes each kind of bar.
 
 ## What ends a bar
@@ -67,6 +69,65 @@ A call that's refused fails with a `Problem`:
 | `:bad_window(index)` | A window that was given to `Schedule` doesn't close after it opens, or opens before the previous one closes. This is the first such, counting from 0. |
 | `:not_by_volume` | `set_target` was called on a builder of time, count or range bars. |
 | `:overfull(held)` | `set_target` was given less than the open bar already holds, which is `held`. |
+
+## Stopping early
+A `for` uses up a call's result. To be able to stop, keep the result and read it with `next()`. It stays good through later calls. A bar that `next()` has returned is no longer in it, so look at each bar in a `copy` first, and only move on once that bar is saved:
+
+```stet
+import local/bars { Bar, Builder, Finished, Observation }
+
+type SaveFailed {}
+
+// This stands in for your database. Its second and third tries fail.
+type Store { tries: Int = 0 }
+
+fn Store.save(edit self, bar: Bar) {
+  @tries += 1
+  if [2, 3].has(@tries) { fail SaveFailed {} }
+  average = bar.summary?.average() else panic("it holds 100")
+  Console.print("saved quantity {bar.quantity()}, average {average}")
+}
+
+// Saves bars, oldest first. If a save fails, that bar and those after it stay in `unsaved`.
+fn save_all(edit unsaved: Deque<Finished>, edit store: Store) {
+  while edit unsaved.first() is some(bars) {
+    while (copy bars).first() is some(bar) {
+      store.save(bar) catch _ {
+        Console.print("a save failed, with {bars.size()} bars left from its call")
+        return
+      }
+
+      _ = bars.next()
+    }
+
+    unsaved.pop_front()
+  }
+}
+
+fn main() {
+  var builder = Builder(:volume(100)), unsaved = Deque<Finished>(), store = Store {}
+  for (second, value, quantity) in [(1, 10, 350), (2, 20, 50)] {
+    bars = builder.add(Observation { time: Moment.from_seconds(second), value, quantity })
+    if bars.size() > 0 { unsaved.push_back(bars) }
+    save_all(edit unsaved, edit store)
+  }
+
+  // With a real database, wait between these tries.
+  while not unsaved.is_empty() { save_all(edit unsaved, edit store) }
+  Console.print("still open: {builder.open?.quantity() else 0}")
+}
+```
+```text
+saved quantity 100, average 10
+a save failed, with 2 bars left from its call
+a save failed, with 2 bars left from its call
+saved quantity 100, average 10
+saved quantity 100, average 10
+saved quantity 100, average 15
+still open: 0
+```
+
+A copy is cheap, however many bars are left. The unread bars are only in memory, so they're lost if your program ends first.
 
 ## Changing the volume target
 `set_target` takes any positive target, with or without a schedule. The open bar keeps what it holds and fills up to the new target, and so do the bars after it, in later windows too. A change has no time, so what's late or closed stays as it was. Bars that earlier calls returned are untouched, even if you haven't read them yet.
@@ -190,7 +251,7 @@ Everything after the last window is closed, so list windows as far ahead as your
 
 ## What's proved
 For any sequence of calls to a builder, including refused ones and changes of target, with or without a schedule (proved.stet and laws/):
-- The quantities in all bars, including partial ones and the open one, equal the quantity of the observations that were accepted.
+- The quantities in all bars, including partial ones and the open one, equal the quantity of the observations that were accepted. That also holds if you stop anywhere in a call's bars, keep the rest, and read them after later calls.
 - A bar sums up the observations that went into it: their first, highest, lowest and last values, their first and last times, and their count, quantity and weighted sum. An observation that's split is counted only in the bar where it begins. For volume bars with a schedule, this rule is only tested.
 - Without a schedule, time bars cover one period each, with no gap or overlap, starting with the period of the first call that's accepted. Every accepted observation goes into the bar that covers its time, and a bar is empty exactly when nothing was observed in its period.
 - Count bars take the observations in order. One that's handed over has exactly its target, unless it's partial. Partial bars and the open bar have fewer.
@@ -243,7 +304,7 @@ Besides the three gaps that are named above:
 - That coarsening accepts bars whose total doesn't fit in an Int, as long as each coarser bar's does.
 - That a call which finishes billions of bars returns at once, and that a long schedule doesn't slow a call.
 
-Each rule is also compared with a plain model, on small series in good order (tests/model.tests), and on ones with late calls and numbers of any size (tests/hostile.tests, and tests/hostile_bars.tests for coarsening, with and without a schedule). tests/scheduled_model.tests does that for a builder with a schedule, and tests/target_model.tests for one whose target changes. test/readme.py runs the four programs on this page.
+Each rule is also compared with a plain model, on small series in good order (tests/model.tests), and on ones with late calls and numbers of any size (tests/hostile.tests, and tests/hostile_bars.tests for coarsening, with and without a schedule). tests/scheduled_model.tests does that for a builder with a schedule, and tests/target_model.tests for one whose target changes. test/readme.py runs the programs on this page, and gives the one that stops early other trades and failures.
 
 ## What's checked at run time
 If you build a `Bar` or a `Summary` yourself, such as from saved data, it's checked as it's built. It panics if its times are out of order, or its open, close or average isn't between its low and its high. A period, a target or a factor that isn't positive panics too, even in `set_target`, as does a negative quantity or range. `Positive.of(n)` and `NonNegative.of(n)` check a number from outside.

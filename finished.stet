@@ -4,6 +4,9 @@ part of bars
 
 // The bars that a call finished, oldest first. Loop over it with `for`, or call `list()`.
 //
+// A call hands its bars over once, so those that are dropped unread are lost, as they are when a
+// `for` is left early. To be able to stop, keep this and read it with `next()`.
+//
 // One observation can finish any number of bars, so they're only made as they're read. This takes
 // the same memory however many there are.
 pub type Finished { first: Bar? = none, rest: Run = :nothing }

@@ -56,7 +56,7 @@ class StoppingEarly(unittest.TestCase):
 
     def test_the_bar_whose_save_failed_is_saved_later_with_the_rest(self):
         printed = run(program_under("Stopping early"))
-        self.assertIn("bars left: 2", printed)
+        self.assertIn("2 bars left", printed)
         saved = re.findall(r"saved quantity (\d+), average (\d+)", printed)
         self.assertEqual(saved, [("100", "10")] * 3 + [("100", "15")])
 
