@@ -76,4 +76,31 @@ class StoppingEarly(unittest.TestCase):
             self.assertIn(f"still open: {len(units) % 100}\n", printed)
 
 
+def new_york(period, earlier_trades):
+    """Returns the program with more trades before noon, as (hour, minute, quantity)."""
+    program = changed(program_under("Trading hours"), "Periods(24h)", f"Periods({period})")
+    noon = re.search(r"    trade = .*\n.*daily\.add\(trade\).*\n", program)[0]
+    earlier = "".join(
+        changed(changed(noon, "12, 0", f"{hour}, {minute}"), "day.day", str(quantity))
+        .replace("trade", f"trade_{at}")
+        for at, (hour, minute, quantity) in enumerate(earlier_trades)
+    )
+    return changed(program, noon, earlier + noon)
+
+
+class OtherPeriodsAndTrades(unittest.TestCase):
+    def test_new_york_by_the_hour_prints_a_morning_trade(self):
+        printed = run(new_york("1h", [(10, 0, 500)]))
+        thursday = re.findall(r"Thu (\S+) to (\S+) .* quantity (\d+)", printed)
+        self.assertEqual(thursday, [
+            ("09:30", "10:30", "500"),
+            ("10:30", "11:30", "0"),
+            ("11:30", "12:30", "11"),
+            ("12:30", "13:30", "0"),
+            ("13:30", "14:30", "0"),
+            ("14:30", "15:30", "0"),
+            ("15:30", "16:00", "0"),
+        ])
+
+
 unittest.main()
