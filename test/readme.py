@@ -88,7 +88,69 @@ def new_york(period, earlier_trades):
     return changed(program, noon, earlier + noon)
 
 
+def total_of(pattern, printed):
+    return sum(int(quantity) for quantity in re.findall(pattern, printed))
+
+
+# Each of these runs one program with drawn trades. It returns the quantity that the program
+# printed, and the quantity that it was given.
+
+
+def vary_first_program(rng):
+    feed = drawn_feed(rng)
+    printed = run(changed(program_under("bars"), "[(1, 10, 60), (2, 20, 170)]", str(feed)))
+    shown = 100 * printed.count("average") + total_of(r"(\d+) carried forward", printed)
+    return shown, sum(quantity for _, _, quantity in feed)
+
+
+def vary_stopping_early(rng):
+    feed = drawn_feed(rng)
+    printed = run(changed(program_under("Stopping early"), "[(1, 10, 350), (2, 20, 50)]", str(feed)))
+    shown = total_of(r"(?:quantity|still open:) (\d+)", printed)
+    return shown, sum(quantity for _, _, quantity in feed)
+
+
+def vary_target(rng):
+    program = program_under("Changing the volume target")
+    program = re.sub(r"quantity: \d+", lambda _: f"quantity: {rng.randint(0, 450)}", program)
+    shown = total_of(r"(?:bar of|still open:) (\d+)", run(program))
+    return shown, total_of(r"quantity: (\d+)", program)
+
+
+def vary_minutes_and_hours(rng):
+    minutes, last, step = rng.randint(1, 7), rng.randint(1, 20_000), rng.choice([1, 50, 2_500])
+    program = program_under("Minutes and hours from one feed")
+    program = changed(program, "Periods(1m)", f"Periods({minutes}m)")
+    program = changed(program, "Periods(1h)", f"Periods({minutes * rng.randint(1, 20)}m)")
+    printed = run(changed(program, "0..=7200", f"0..={last} by {step}"))
+    return total_of(r"(?:quantity|still open:) (\d+)", printed), last // step + 1
+
+
+def vary_new_york(rng):
+    minutes = sorted(rng.sample(range(9 * 60 + 30, 12 * 60), rng.randint(1, 4)))
+    trades = [(*divmod(minute, 60), rng.randint(1, 999)) for minute in minutes]
+    printed = run(new_york(f"{rng.randint(1, 200)}m", trades))
+
+    # The weekend's trades are refused, and the noon ones are of the day's date.
+    given = sum(day + sum(quantity for _, _, quantity in trades) for day in [11, 12, 15, 16])
+    return total_of(r"quantity (\d+)", printed), given
+
+
 class OtherPeriodsAndTrades(unittest.TestCase):
+    def test_each_program_accounts_for_all_that_it_is_given(self):
+        varied = [
+            vary_first_program,
+            vary_stopping_early,
+            vary_target,
+            vary_minutes_and_hours,
+            vary_new_york,
+        ]
+        self.assertEqual(len(varied), len(examples_in(readme)), "each program needs varying")
+        for vary in varied:
+            with self.subTest(vary.__name__):
+                for seed in range(8):
+                    self.assertEqual(*vary(random.Random(seed)), f"with the seed {seed}")
+
     def test_new_york_by_the_hour_prints_a_morning_trade(self):
         printed = run(new_york("1h", [(10, 0, 500)]))
         thursday = re.findall(r"Thu (\S+) to (\S+) .* quantity (\d+)", printed)
