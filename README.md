@@ -159,12 +159,14 @@ fn main() {
   })
 
   print(builder.add(Observation { time: Moment.from_seconds(3), value: 30, quantity: 50 }))
+  Console.print("still open: {builder.open?.quantity() else 0}")
 }
 ```
 ```text
 a bar of 150
 a bar of 80
 a bar of 50
+still open: 0
 ```
 
 A bar doesn't record its target, and `coarsen` only counts bars. So bars of 10, 10 and 30 make one of 50, by a factor of 3.
@@ -179,25 +181,28 @@ fn main() {
     trade = Observation { time: Moment.from_seconds(second), value: 100 + second, quantity: 1 }
     for minute in minutes.add(trade) {
       for hour in hours.add(minute) {
-        seen = hour.summary else continue
+        seen = hour.summary else continue  // An empty hour has nothing to print.
         Console.print("{seen.open} to {seen.close}, quantity {seen.quantity}")
       }
     }
   }
+
+  Console.print("still open: {(hours.open?.quantity() else 0) + (minutes.open?.quantity() else 0)}")
 }
 ```
 ```text
 100 to 3699, quantity 3600
 3700 to 7299, quantity 3600
+still open: 1
 ```
 
-Pass on the bars that `advance` returns in the same way. `hours.open` holds only finished minutes, so what came after them is still in `minutes.open`. Don't pass on an open bar before your data has ended, since it would be taken for a finished one. A coarsener's time for each `add`, and its memory, don't grow with the bars that it has taken.
+Pass on the bars that `advance` returns in the same way. If `hours.add` refuses a bar, this program ends with that problem. To carry on, you'd have to keep that bar and the unread ones, as in Stopping early. `hours.open` holds only finished minutes, so what came after them is still in `minutes.open`. Don't pass on an open bar before your data has ended, since it would be taken for a finished one. A coarsener's time for each `add`, and its memory, don't grow with the bars that it has taken.
 
 ## Trading hours
 A `Schedule` is a list of windows in order, each of which covers its opening but not its close. They may touch, and differ in length. Pass one as the last argument of `Builder`, `Coarsener`, `coarsen` or `coarsen_by_time`, and every bar stays within one window. This program makes a bar for each weekday from 9:30 to 16:00 in New York, across a change of the clocks:
 
 ```stet
-import local/bars { Builder, Observation, Periods, Schedule, Window }
+import local/bars { Builder, Finished, Observation, Periods, Schedule, Window }
 import time { Date, TimeOfDay }
 import tzdata
 import zone { LocalTime, Zone }
@@ -206,6 +211,13 @@ fn when(city: Zone, date: Date, hour: time.Hour, minute: time.MinuteOrSecond) ->
   local = LocalTime { date, time: TimeOfDay { hour, minute, second: 0, ms: 0 } }
   :unique(moment) = city.to_moment(local) else panic("the clocks only change at night")
   moment
+}
+
+fn print(city: Zone, take finished: Finished) {
+  for bar in take finished {
+    hours = "{city.format("%a %H:%M", bar.start)} to {city.format("%H:%M %Z", bar.end)}"
+    Console.print("{hours}, from {bar.start}, quantity {bar.quantity()}")
+  }
 }
 
 fn main() {
@@ -220,11 +232,8 @@ fn main() {
   var daily = Builder(:time(Periods(24h)), Schedule(windows))
   for day in days {
     trade = Observation { time: when(new_york, day, 12, 0), value: 100, quantity: day.day }
-    _ = daily.add(trade) catch problem { Console.print("refused: {problem}") }
-    for bar in daily.advance(when(new_york, day, 16, 0)) {
-      hours = "{new_york.format("%a %H:%M", bar.start)} to {new_york.format("%H:%M %Z", bar.end)}"
-      Console.print("{hours}, from {bar.start}, quantity {bar.quantity()}")
-    }
+    print(new_york, daily.add(trade)) catch problem { Console.print("refused: {problem}") }
+    print(new_york, daily.advance(when(new_york, day, 16, 0)))
   }
 }
 ```
@@ -304,7 +313,7 @@ Besides the three gaps that are named above:
 - That coarsening accepts bars whose total doesn't fit in an Int, as long as each coarser bar's does.
 - That a call which finishes billions of bars returns at once, and that a long schedule doesn't slow a call.
 
-Each rule is also compared with a plain model, on small series in good order (tests/model.tests), and on ones with late calls and numbers of any size (tests/hostile.tests, and tests/hostile_bars.tests for coarsening, with and without a schedule). tests/scheduled_model.tests does that for a builder with a schedule, and tests/target_model.tests for one whose target changes. test/readme.py runs the programs on this page, and gives the one that stops early other trades and failures.
+Each rule is also compared with a plain model, on small series in good order (tests/model.tests), and on ones with late calls and numbers of any size (tests/hostile.tests, and tests/hostile_bars.tests for coarsening, with and without a schedule). tests/scheduled_model.tests does that for a builder with a schedule, and tests/target_model.tests for one whose target changes. test/readme.py runs the programs on this page, as shown and with other trades, periods and failed saves, and checks that each accounts for all its quantity.
 
 ## What's checked at run time
 If you build a `Bar` or a `Summary` yourself, such as from saved data, it's checked as it's built. It panics if its times are out of order, or its open, close or average isn't between its low and its high. A period, a target or a factor that isn't positive panics too, even in `set_target`, as does a negative quantity or range. `Positive.of(n)` and `NonNegative.of(n)` check a number from outside.
