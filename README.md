@@ -141,10 +141,19 @@ A copy is cheap, however many bars are left. The unread bars are only in memory,
 After `:overfull(held)`, you can wait until the open bar holds little enough. Or you can end that bar at once, at the size that it has, by making `held` the target first:
 
 ```stet
-import local/bars { Builder, Finished, Observation }
+import local/bars { Builder, Finished, Observation, Positive }
 
 fn print(take finished: Finished) {
-  for bar in take finished { Console.print("a bar of {bar.quantity()}") }
+  for bar in take finished {
+    Console.print("a {if bar.is_partial { "partial" } else { "full" }} bar of {bar.quantity()}")
+  }
+}
+
+fn change_target(edit builder: Builder, target: Positive, _now: Moment) {
+  print(builder.set_target(target) catch :overfull(held) {
+    print(builder.set_target(held))
+    builder.set_target(target)
+  })
 }
 
 fn main() {
@@ -152,20 +161,15 @@ fn main() {
   print(builder.add(Observation { time: Moment.from_seconds(1), value: 10, quantity: 60 }))
   print(builder.set_target(150))
   print(builder.add(Observation { time: Moment.from_seconds(2), value: 20, quantity: 170 }))
-
-  print(builder.set_target(50) catch :overfull(held) {
-    print(builder.set_target(held))
-    builder.set_target(50)
-  })
-
+  change_target(edit builder, 50, Moment.from_seconds(2))
   print(builder.add(Observation { time: Moment.from_seconds(3), value: 30, quantity: 50 }))
   Console.print("still open: {builder.open?.quantity() else 0}")
 }
 ```
 ```text
-a bar of 150
-a bar of 80
-a bar of 50
+a full bar of 150
+a full bar of 80
+a full bar of 50
 still open: 0
 ```
 

@@ -165,4 +165,40 @@ class OtherPeriodsAndTrades(unittest.TestCase):
         ])
 
 
+def retuned(windows, target, events):
+    """Returns what's printed when trades are added, and targets are changed in README.md's way.
+
+    Each event is ("add", second, quantity) or ("change", second, target).
+    """
+    time = "Moment.from_seconds({})".format
+    hours = ", ".join(f"bars.Window {{ open: {time(a)}, close: {time(b)} }}" for a, b in windows)
+    lines = [f"var builder = Builder(:volume({target}), bars.Schedule([{hours}]))"]
+    for kind, second, amount in events:
+        if kind == "add":
+            trade = f"Observation {{ time: {time(second)}, value: 1, quantity: {amount} }}"
+            lines.append(f"print(builder.add({trade}))")
+        else:
+            lines.append(f"change_target(edit builder, {amount}, {time(second)})")
+        lines.append('Console.print("{builder.open?.quantity() else 0} open")')
+
+    functions = program_under("Changing the volume target").partition("fn main()")[0]
+    return run(functions + "fn main() {\n  " + "\n  ".join(lines) + "\n}\n").splitlines()
+
+
+class ChangingTheTarget(unittest.TestCase):
+    windows = [(0, 100), (200, 300)]
+
+    def test_overnight_the_open_bar_is_partial(self):
+        self.assertEqual(
+            retuned(self.windows, 100, [("add", 5, 60), ("change", 150, 50), ("add", 210, 70)]),
+            ["60 open", "a partial bar of 60", "0 open", "a full bar of 50", "20 open"],
+        )
+
+    def test_while_its_window_is_open_it_is_not(self):
+        self.assertEqual(
+            retuned(self.windows, 100, [("add", 5, 60), ("change", 50, 50), ("add", 60, 70)]),
+            ["60 open", "a full bar of 60", "0 open", "a full bar of 50", "20 open"],
+        )
+
+
 unittest.main()
