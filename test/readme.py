@@ -200,5 +200,31 @@ class ChangingTheTarget(unittest.TestCase):
             ["60 open", "a full bar of 60", "0 open", "a full bar of 50", "20 open"],
         )
 
+    def test_a_bar_is_partial_just_when_a_close_came_before_its_target(self):
+        rng = random.Random(1)
+        windows = [(0, 10), (20, 30), (30, 35), (50, 60), (61, 80)]
+        for _ in range(12):
+            events, expected, target, held, close = [], [], 5, 0, None
+            for second in sorted(rng.choices(range(90), k=60)):
+                if held > 0 and close <= second:
+                    expected.append(f"a partial bar of {held}")
+                    held = 0
+
+                close = next((end for start, end in windows if start <= second < end), None)
+                if close is not None and rng.random() < 0.6:
+                    events.append(("add", second, rng.randint(1, 9)))
+                    full, held = divmod(held + events[-1][2], target)
+                    expected += [f"a full bar of {target}"] * full
+                else:
+                    target = rng.randint(1, 9)
+                    events.append(("change", second, target))
+                    if held >= target:
+                        expected.append(f"a full bar of {held}")
+                        held = 0
+
+                expected.append(f"{held} open")
+
+            self.assertEqual(retuned(windows, 5, events), expected, events)
+
 
 unittest.main()
