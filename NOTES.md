@@ -1,7 +1,7 @@
 # Notes
 
 ## Open questions about the spec
-- What should a change of target do when the open bar already holds more than the new target? The ticket allows any target, and has the open bar keep what it holds. But that bar could then never hold exactly its target (rule 2), and it can't be cut, since it doesn't keep its observations (rule 4). For now the rules win, and just that change is refused, as `:overfull`. The other ways are to let that one bar fill to its old target, or to hand it over too large, with a new mark and an exception to rule 2.
+None.
 
 ## Rules that must always hold
 1. No quantity is lost or made up: the quantities in all bars, including partial ones and the open one, equal the quantity accepted, however the target is changed. A call hands its bars over once, so that counts those which the caller has yet to read. A caller who follows README.md can account for every unit, even after stopping early.

@@ -41,7 +41,7 @@ demo/main.stet is a longer program, which makes each kind of bar.
 |-|-|
 | `builder.add(observation)` | Returns the bars that the observation finished. Its value is any Int, and its quantity any Int from 0 up. Check a quantity from outside with `NonNegative.of(n)`, since a negative one panics. |
 | `builder.advance(now)` | Returns the time bars that have ended by `now`, or under another rule, the bar that a close has ended. Call it from a timer, so that bars finish while nothing is observed. Pass the time less your feed's longest delay, or observations that are still on their way will be late. |
-| `builder.set_target(5000)` | Gives a builder of volume bars a new target, which `builder.rule` then reports. It returns the open bar if that holds exactly the new target, and it's refused if that holds more. See Changing the volume target. |
+| `builder.set_target(5000)` | Gives a builder of volume bars a new target, which `builder.rule` then reports. It returns the open bar if that holds exactly the new target, and it's refused if that holds more. With a schedule, call `advance` first. See Changing the volume target. |
 | `builder.open` | The bar that's being filled, if any. Read it when your data ends, or you'll miss the last stretch. |
 | `coarsener.add(bar)` | Takes one finished bar, and returns the coarser bars that it finished, oldest first. `Coarsener(:factor(10))` groups bars as `coarsen` does, and `Coarsener(:time(Periods(1h)))` as `coarsen_by_time` does. With periods or a schedule it can return two: the one that was open, and the new bar's own. |
 | `coarsener.open` | The coarser bar that's being filled. There's none before the first bar, or after one that ended its group or reached the end of its period. |
@@ -132,16 +132,18 @@ A copy is cheap, however many bars are left. The unread bars are only in memory,
 ## Changing the volume target
 `set_target` takes any positive target, with or without a schedule. The open bar keeps what it holds and fills up to the new target, and so do the bars after it, in later windows too. A change has no time, so what's late or closed stays as it was. Bars that earlier calls returned are untouched, even if you haven't read them yet.
 
+**With a schedule, `advance` to the present before each change.** Since a change has no time, it can't know that a window has closed. Until `advance` or `add` tells the builder so, that window's last bar is still open, and a change can be refused for it, or hand it over without its partial mark. If your feed lags, first add the observations from before the close, which `advance` would make late.
+
 | The open bar holds | The change |
 |-|-|
 | Less than the new target, or there's none | Returns no bars. |
 | Exactly the new target | Finishes that bar, and returns it. So loop over the result, as you do with `add`. |
 | More than the new target | Is refused as `:overfull(held)`, and the old target stays. The bar would be too large, and it can't be cut, since it doesn't keep its observations. |
 
-After `:overfull(held)`, you can wait until the open bar holds little enough. Or you can end that bar at once, at the size that it has, by making `held` the target first:
+After `:overfull(held)`, you can wait until the open bar holds little enough. Or you can end that bar at once, at the size that it has, by making `held` the target first. `change_target` advances and then does that, here once while a window is open and once after its close:
 
 ```stet
-import local/bars { Builder, Finished, Observation, Positive }
+import local/bars { Builder, Finished, Observation, Positive, Schedule, Window }
 
 fn print(take finished: Finished) {
   for bar in take finished {
@@ -149,28 +151,33 @@ fn print(take finished: Finished) {
   }
 }
 
-fn change_target(edit builder: Builder, target: Positive, _now: Moment) {
+fn change_target(edit builder: Builder, target: Positive, now: Moment) {
+  print(builder.advance(now))  // If a close has ended the open bar, this hands it over.
   print(builder.set_target(target) catch :overfull(held) {
     print(builder.set_target(held))
     builder.set_target(target)
   })
 }
 
+fn at(second: Int) -> Moment { Moment.from_seconds(second) }
+
 fn main() {
-  var builder = Builder(:volume(100))
-  print(builder.add(Observation { time: Moment.from_seconds(1), value: 10, quantity: 60 }))
-  print(builder.set_target(150))
-  print(builder.add(Observation { time: Moment.from_seconds(2), value: 20, quantity: 170 }))
-  change_target(edit builder, 50, Moment.from_seconds(2))
-  print(builder.add(Observation { time: Moment.from_seconds(3), value: 30, quantity: 50 }))
+  windows = [Window { open: at(0), close: at(100) }, Window { open: at(200), close: at(300) }]
+  var builder = Builder(:volume(100), Schedule(windows))
+  print(builder.add(Observation { time: at(1), value: 10, quantity: 80 }))
+  change_target(edit builder, 70, at(50))
+  print(builder.add(Observation { time: at(60), value: 20, quantity: 130 }))
+  change_target(edit builder, 50, at(150))
+  print(builder.add(Observation { time: at(210), value: 30, quantity: 70 }))
   Console.print("still open: {builder.open?.quantity() else 0}")
 }
 ```
 ```text
-a full bar of 150
 a full bar of 80
+a full bar of 70
+a partial bar of 60
 a full bar of 50
-still open: 0
+still open: 20
 ```
 
 A bar doesn't record its target, and `coarsen` only counts bars. So bars of 10, 10 and 30 make one of 50, by a factor of 3.
@@ -317,7 +324,7 @@ Besides the three gaps that are named above:
 - That coarsening accepts bars whose total doesn't fit in an Int, as long as each coarser bar's does.
 - That a call which finishes billions of bars returns at once, and that a long schedule doesn't slow a call.
 
-Each rule is also compared with a plain model, on small series in good order (tests/model.tests), and on ones with late calls and numbers of any size (tests/hostile.tests, and tests/hostile_bars.tests for coarsening, with and without a schedule). tests/scheduled_model.tests does that for a builder with a schedule, and tests/target_model.tests for one whose target changes. test/readme.py runs the programs on this page, as shown and with other trades, periods and failed saves, and checks that each accounts for all its quantity.
+Each rule is also compared with a plain model, on small series in good order (tests/model.tests), and on ones with late calls and numbers of any size (tests/hostile.tests, and tests/hostile_bars.tests for coarsening, with and without a schedule). tests/scheduled_model.tests does that for a builder with a schedule, and tests/target_model.tests for one whose target changes. test/readme.py runs the programs on this page, as shown and with other trades, periods and failed saves, and checks that each accounts for all its quantity. It also compares the marks that `change_target` gives with a plain model.
 
 ## What's checked at run time
 If you build a `Bar` or a `Summary` yourself, such as from saved data, it's checked as it's built. It panics if its times are out of order, or its open, close or average isn't between its low and its high. A period, a target or a factor that isn't positive panics too, even in `set_target`, as does a negative quantity or range. `Positive.of(n)` and `NonNegative.of(n)` check a number from outside.

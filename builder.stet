@@ -154,6 +154,9 @@ pub fn Builder.advance(edit self, now: Moment) -> Finished fails Problem {
 //
 // A target below what the open bar holds is refused, since that bar would be too large, and can't
 // be cut without its observations. A change that's refused leaves the builder as it was.
+//
+// With a schedule, `advance` to the present first. A change has no time, so it would treat a bar
+// that a close has ended as still open, and could hand it over without its partial mark.
 pub fn Builder.set_target(edit self, target: Positive) -> Finished fails Problem {
   claim never allocates
   claim if old @rule is not :volume(_) {
