@@ -1,6 +1,6 @@
 // Time bars with a schedule.
 
-import bars { Builder, Periods, Problem, Rule, Schedule, Window }
+import bars { Builder, Finished, Periods, Problem, Rule, Schedule, Window }
 import ./helpers { at, build, schedule_of, seen, show, show_each, shown, three_windows }
 
 const minutes = Rule.time(Periods(1m))
@@ -76,4 +76,21 @@ test "bars that were handed over can be read after later calls" {
   later = builder.advance(at(500))
   expect show_each(later) == ["360-400 empty", "400-450 empty"]
   expect show_each(earlier) == ["90-150 empty", "150-180 empty", "300-360 empty"]
+}
+
+test "the number of bars left falls as they're read, and a copy keeps its own" {
+  var builder = Builder(minutes, schedule_of([(0, 100), (200, 300), (400, 450)]))
+  expect builder.add(seen(5, 1, 1)).size() == 0
+  var finished = builder.advance(at(500)), after_two: Finished? = none
+  expected = ["0-60 1/1/1/1 x1", "60-100 empty", "200-260 empty", "260-300 empty", "400-450 empty"]
+  for already_read, bar in expected {
+    expect finished.size() == 5 - already_read
+    if already_read == 2 { after_two = copy finished }
+    expect show(finished.next()) == bar
+  }
+
+  expect finished.size() == 0
+  expect finished.next() is none
+  expect finished.size() == 0
+  expect after_two?.size() == 3
 }
