@@ -3,6 +3,8 @@
 
 pub module
 
+import cost
+
 part bar, builder, coarsener, combine, combine_terms, finished, periods, schedule, scheduled
 
 must not panic

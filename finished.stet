@@ -37,6 +37,7 @@ type RunLength = Int where 0 <= it < Int.max_value()
 
 pub Finished is Iterator {
   fn next(edit self) -> Bar? {
+    claim cost.steps() <= 1
     claim (result is none) == ((old self).bars_left() == 0)
     claim @bars_left() == max((old self).bars_left() - 1, 0)
     claim if result is some(bar) {
@@ -116,6 +117,7 @@ fn periods_in(span: Duration, length: Length) -> Int { span.micros().ceil_div(le
 // the largest Int of volume bars of 1. Until the first of those is read, this is one too few.
 pub fn Finished.size(self) -> Int {
   claim result == min(@bars_left(), Int.max_value())
+  claim cost.steps() <= 1
 
   in_run = match @rest {
     :nothing => 0
