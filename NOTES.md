@@ -14,6 +14,7 @@ None.
 8. After any sequence of calls, the bars that a coarsener has returned, and its open one, are those that the whole-list call gives for the bars that it accepted. That call is `coarsen` for a factor, and `coarsen_by_time` for periods, with the same schedule.
 9. The quantities in those bars, including partial ones and the open one, equal the quantity of the bars that it accepted.
 10. With a schedule, every bar and its observations lie within one window.
+11. The number of bars that a call has left is exact, up to the largest Int, and asking for it doesn't get slower with a longer schedule.
 
 ## Other rules
 - The value that breaks a range starts the next bar. So no bar is wider than its range, and none is made up to bridge a jump.

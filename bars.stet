@@ -4,6 +4,7 @@
 pub module
 
 import cost
+import hint
 
 part bar, builder, coarsener, combine, combine_terms, finished, periods, schedule, scheduled
 

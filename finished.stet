@@ -24,13 +24,23 @@ data Gap { start: Moment, end: Moment, length: Length } where start <= end
 
 // The same in a schedule: a gap in one window, and then all that's before `until` in the windows
 // from `upcoming` on.
-type Lull { gap: Gap, schedule: Schedule, upcoming: Size, until: Moment }
+type Lull {
+  gap: Gap,
+  schedule: Schedule,
+  upcoming: Size,
+  until: Moment,
+  after_gap: PeriodCount,  // How many bars follow the gap's, so that `size` needn't count them.
+}
   claim @upcoming <= @schedule.windows.size
+  claim @after_gap == periods_until(@schedule, @upcoming, @until, @gap.length)
   claim if @gap.start < @gap.end {
     @schedule.windows.get(@upcoming - 1) is some(window)
       and window.open <= @gap.start
       and @gap.end <= window.close
   }
+
+// There are no more periods than there are microseconds in a Moment's range.
+type PeriodCount = Int where 0 <= it <= 1 << 60
 
 // It leaves room to count the bar that comes before the run.
 type RunLength = Int where 0 <= it < Int.max_value()
@@ -71,12 +81,18 @@ pub Finished is Iterator {
 fn Lull.next(edit self) -> Bar? {
   claim (result is none) == ((old self).bars_left() == 0)
   claim @bars_left() == max((old self).bars_left() - 1, 0)
+  claim every from: Moment {
+    if (old self).starts_at(from) and result is some(bar) {
+      @schedule.has_period(bar, @gap.length) and @starts_at(bar.end)
+    }
+  }
 
   if @gap.start == @gap.end {
-    window = try @schedule.windows.get(@upcoming)
-    if @until <= window.open { return none }
+    if @after_gap == 0 { return none }
+    window = @schedule.windows[@upcoming]
     @gap = Gap { ..@gap, start: window.open, end: min(window.close, @until) }
     @upcoming += 1
+    @after_gap -= periods_in(@gap.end - @gap.start, @gap.length)
   }
 
   Gap { start, end, length } = @gap
@@ -85,33 +101,35 @@ fn Lull.next(edit self) -> Bar? {
   bar
 }
 
-fn Lull.size(self) -> Int {
-  claim result == @bars_left() and 0 <= result <= 1 << 61
+// Counts the periods that are before `until` in the windows from this index on. Its time grows with
+// the windows that those are in.
+fn count_periods(schedule: Schedule, from: Size, until: Moment, length: Length) -> PeriodCount {
+  claim result == periods_until(schedule, from, until, length)
 
-  var size = periods_in(@gap.end - @gap.start, @gap.length)
-  for at in @upcoming..@schedule.windows.size {
+  hint.no_inline()  // Few calls get here, and its loop would slow the others.
+  var count = 0
+  for at in from..schedule.windows.size {
     // What's been counted and what's left make up the whole.
-    invariant size + periods_until(@schedule, at, @until, @gap.length) == @bars_left()
+    invariant count + periods_until(schedule, at, until, length)
+      == periods_until(schedule, from, until, length)
 
     // No window has more periods than microseconds, so the sum can't overflow.
     invariant 0
-      <= size
-      <= (1 << 60)
-        + if at == @upcoming { 0 } else { (1 << 59) + @schedule.windows[at - 1].close.micros() }
+      <= count
+      <= if at == from { 0 } else { (1 << 59) + schedule.windows[at - 1].close.micros() }
 
-    window = @schedule.windows[at]
-    if @until <= window.open { break }
-    size += periods_in(min(window.close, @until) - window.open, @gap.length)
+    window = schedule.windows[at]
+    if until <= window.open { break }
+    count += periods_in(min(window.close, until) - window.open, length)
   }
 
-  size
+  count
 }
 
 // The last period may be a short one.
 fn periods_in(span: Duration, length: Length) -> Int { span.micros().ceil_div(length.micros()) }
 
-// Returns how many bars are left to read, without making them. With a schedule, its time grows with
-// the windows that they're in.
+// Returns how many bars are left to read, in constant time and without making them.
 //
 // One call can finish a bar more than an Int can count: a partial bar with no quantity, and then
 // the largest Int of volume bars of 1. Until the first of those is read, this is one too few.
@@ -124,7 +142,7 @@ pub fn Finished.size(self) -> Int {
     :copies(_, left) => left
     :pieces(_, copies) => 1 + copies
     :gap(gap) => (gap.end - gap.start) / gap.length
-    :lull(lull) => lull.size()
+    :lull(lull) => periods_in(lull.gap.end - lull.gap.start, lull.gap.length) + lull.after_gap
   }
 
   in_run.saturating_add(if @first is none { 0 } else { 1 })

@@ -79,15 +79,32 @@ fn Builder.advance_time_bars(
 }
 
 // Returns the time bar that's open, and an empty one for each later period that's before `until`.
-fn Builder.time_bars_before(self, until: Moment, schedule: Schedule, length: Length) -> Finished {
+inline fn Builder.time_bars_before(
+  self,
+  until: Moment,
+  schedule: Schedule,
+  length: Length,
+) -> Finished {
   proved require identical(@schedule, schedule) and not @is_before_open_end(until)
 
   if not @has_begun { return Finished {} }
+
+  // Usually one bar follows another, and there are no empty ones to count.
+  if @open?.end == until { return Finished { first: @open } }
   lull = if @open is some(bar) {
     end = min(schedule.windows[@passed].close, until)
-    Lull { gap: Gap { start: bar.end, end, length }, schedule, upcoming: @passed + 1, until }
+    upcoming = @passed + 1
+    after_gap = if end == until { 0 } else { count_periods(schedule, upcoming, until, length) }
+    Lull { gap: Gap { start: bar.end, end, length }, schedule, upcoming, until, after_gap }
   } else {
-    Lull { gap: Gap { start: until, end: until, length }, schedule, upcoming: @passed, until }
+    after_gap = count_periods(schedule, @passed, until, length)
+    Lull {
+      gap: Gap { start: until, end: until, length },
+      schedule,
+      upcoming: @passed,
+      until,
+      after_gap,
+    }
   }
 
   Finished { first: @open, rest: :lull(lull) }

@@ -3,6 +3,6 @@
 
 import subprocess
 
-subprocess.check_call(["stet", "build", "test/programs/count_down.stet", "-o", "tmp/count_down"])
+subprocess.check_call(["stet", "build", "bench/count_down.stet", "-o", "tmp/count_down"])
 printed = subprocess.check_output(["tmp/count_down"], text=True, timeout=2)
 assert printed == "0 bars, and then 3900000\n0 miscounts, size 0, 0 unread\n", printed
