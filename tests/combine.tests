@@ -120,6 +120,15 @@ test "a bar that's in two periods is refused" {
   expect coarsen_by_time(pair, Periods(1m)) fails Problem.crosses(at(60))
 }
 
+test "a bar that crosses the end of a period is told so" {
+  bars = [Bar { start: at(50), end: at(70), summary: none }]
+  expect coarsen_by_time(bars, Periods(1m)) fails Problem.crosses(at(60))
+  _ = coarsen_by_time(bars, Periods(1m)) catch problem {
+    expect "{problem}"
+      == "a bar crosses the end of a period or a window, at 1970-01-01T00:01:00.000Z"
+  }
+}
+
 test "coarsening by time gives the bars that a longer period would have" (
   moves: List<Move>,
   length: Few,

@@ -5,8 +5,8 @@ import bars {
   coarsen_by_time,
 }
 import ./helpers {
-  Few, Move, Shift, at, build, observations_of, schedule_from, seen, show, show_each, shown,
-  three_windows,
+  Few, Move, Shift, at, build, observations_of, schedule_from, schedule_of, seen, show, show_each,
+  shown, three_windows,
 }
 
 fn empty(start: Int, end: Int) -> Bar { Bar { start: at(start), end: at(end), summary: none } }
@@ -66,6 +66,16 @@ test "a bar crosses the end of its period, which may be the close" {
   expect coarsener.add(empty(140, 310)) fails Problem.crosses(at(150))
   expect coarsener.add(empty(390, 410)) fails Problem.crosses(at(400))
   expect coarsener.add(empty(180, 180)) fails Problem.closed(at(180))
+}
+
+test "a bar that crosses a close is told so, with or without periods" {
+  grouping = each(Grouping.factor(2), Grouping.time(Periods(1m)))
+  var coarsener = Coarsener(grouping, schedule_of([(0, 100), (200, 300)]))
+  expect coarsener.add(empty(90, 110)) fails Problem.crosses(at(100))
+  _ = coarsener.add(empty(90, 110)) catch problem {
+    expect "{problem}"
+      == "a bar crosses the end of a period or a window, at 1970-01-01T00:01:40.000Z"
+  }
 }
 
 test "a bar that's both late and in no window is refused as late" {
