@@ -27,7 +27,7 @@ Problem is Shown {
       :late(reached) => "the series has already reached {reached}"
       :too_large => "a bar's quantity or count wouldn't fit in an Int"
       :time_out_of_range => "a period would start or end too far from 1970"
-      :crosses(boundary) => "a bar crosses the start of a period, at {boundary}"
+      :crosses(boundary) => "a bar crosses the end of a period or a window, at {boundary}"
       :closed(time) => "no window is open at {time}"
       :bad_window(at) => "the window at index {at} is empty, backward or out of order"
       :not_by_volume => "only a builder of volume bars can be given a new target"
