@@ -74,7 +74,6 @@ fn offer_each(grouping: Grouping, schedule: Schedule?, offered: [Bar]) -> Coarse
   var coarsener = Coarsener(grouping, schedule), accepted = List<Bar>(), finished = List<Bar>()
   for bar in offered {
     invariant coarsener.grouping == grouping and coarsener.is_after(accepted)
-    invariant identical(coarsener.schedule, schedule)
     invariant coarsen_to(accepted, grouping, schedule, finished, coarsener.open)
 
     var bars = coarsener.add(bar) catch _ { continue }

@@ -154,17 +154,11 @@ fn read_time_bars(
   first = bars.next() else return made
   made.push(first)
   prove schedule.has_period(first, periods.length)
-  prove schedule.is_shut(before.edge(), first.start)
   while bars.next() is some(bar) {
     invariant made.last() is some(last)
       and bars.is_lull(schedule, periods.length, last.end, after.edge())
-    invariant made.first() == first
-    invariant every done in made { schedule.has_period(done, periods.length) }
     invariant follow_each_other(made, schedule)
-    invariant every done in made { is_passed(done, before, after) }
 
-    prove made.last() is some(last) and schedule.is_shut(last.end, bar.start)
-    prove schedule.has_period(bar, periods.length)
     made.push(bar)
   }
 

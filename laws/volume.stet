@@ -170,10 +170,7 @@ proof fn a_piece_joins(before: Bar?, earlier: [Observation], piece: Observation,
   claim left_by(after, earlier + [piece]) == left_by(before, earlier)
 
   cut = earlier.size - count_of(before)
-  all = earlier + [piece]
-  prove all[cut..] == earlier[cut..] + [piece]
   excess = quantity_of(before) - received(earlier[cut..])
-  prove excess == quantity_of(after) - received(all[cut..])
 
   // The bar's pieces are the observations that it counts, after any excess of the one before.
   if excess == 0 {
