@@ -267,7 +267,7 @@ Tue 09:30 to 16:00 EDT, from 2027-03-16T13:30:00.000Z, quantity 16
 
 With or without a schedule, a bar that's made by a factor or by `combine` is partial if any of its bars is.
 
-Everything after the last window is closed, so list windows as far ahead as your program will run. A long schedule doesn't slow the calls: their time grows only with the windows that they pass, and not with the bars in those, and builders share a schedule without copying it.
+Everything after the last window is closed, so list windows as far ahead as your program will run. A long schedule doesn't slow the calls: their time grows only with the windows that they pass, however many bars those have. Builders share a schedule without copying it.
 
 ## What's proved
 For any sequence of calls to a builder, including refused ones and changes of target, with or without a schedule (proved.stet and laws/):
@@ -310,7 +310,7 @@ And:
 - `average()` is the whole number nearest to `weighted_sum / quantity`, or the even one in a tie. Given another rounding, it rounds that way. It's always less than 1 away, and between the low and the high. It and `float_average()` are none exactly when the quantity is 0.
 - A list of windows is refused exactly when one doesn't close after it opens, or opens before the previous one closes, and the problem names the first.
 - Without a schedule, periods are counted from the origin that you give, or else from the start of 1970.
-- A result's `size()` is the number of bars that `next()` has yet to return, up to the largest Int. Neither `size()` nor `next()` does more work with a longer schedule or more bars left, by Stet's count of steps.
+- A result's `size()` is the number of bars that `next()` has yet to return, up to the largest Int.
 - Nothing in the package panics or overflows. But your own code panics if it passes a bad value, such as a negative quantity: see What's checked at run time.
 
 The proofs about a series read its bars with `next()`. Reading them with `for` or `list()` goes through Stet's own library, which they take on trust.
@@ -323,7 +323,7 @@ Besides the three gaps that are named above:
 - That bars which are read after a change of target are those that were returned before it.
 - The text of each problem.
 - That coarsening accepts bars whose total doesn't fit in an Int, as long as each coarser bar's does.
-- That a call which finishes billions of bars returns at once, and that a long schedule doesn't slow a call. test/count_down.py times `size()` and `next()` over 10,000 windows.
+- That a call which finishes billions of bars returns at once, and that a long schedule doesn't slow a call, `size()` or `next()`. test/count_down.py times those two in a built program.
 
 Each rule is also compared with a plain model, on small series in good order (tests/model.tests), and on ones with late calls and numbers of any size (tests/hostile.tests, and tests/hostile_bars.tests for coarsening, with and without a schedule). tests/scheduled_model.tests does that for a builder with a schedule, and tests/target_model.tests for one whose target changes. test/readme.py runs the programs on this page, as shown and with other trades, periods and failed saves, and checks that each accounts for all its quantity. It also compares the marks that `change_target` gives with a plain model.
 

@@ -3,9 +3,6 @@
 
 pub module
 
-import cost
-import hint
-
 part bar, builder, coarsener, combine, combine_terms, finished, periods, schedule, scheduled
 
 must not panic

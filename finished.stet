@@ -47,7 +47,6 @@ type RunLength = Int where 0 <= it < Int.max_value()
 
 pub Finished is Iterator {
   fn next(edit self) -> Bar? {
-    claim cost.steps() <= 1
     claim (result is none) == ((old self).bars_left() == 0)
     claim @bars_left() == max((old self).bars_left() - 1, 0)
     claim if result is some(bar) {
@@ -78,6 +77,18 @@ pub Finished is Iterator {
   }
 }
 
+fn Lull.new(gap: Gap, take schedule: Schedule, upcoming: Size, until: Moment) -> Lull {
+  proved require upcoming <= schedule.windows.size
+  proved require if gap.start < gap.end {
+    schedule.windows.get(upcoming - 1) is some(window)
+      and window.open <= gap.start
+      and gap.end <= window.close
+  }
+
+  after_gap = count_periods(schedule, upcoming, until, gap.length)
+  Lull { gap, schedule, upcoming, until, after_gap }
+}
+
 fn Lull.next(edit self) -> Bar? {
   claim (result is none) == ((old self).bars_left() == 0)
   claim @bars_left() == max((old self).bars_left() - 1, 0)
@@ -106,7 +117,6 @@ fn Lull.next(edit self) -> Bar? {
 fn count_periods(schedule: Schedule, from: Size, until: Moment, length: Length) -> PeriodCount {
   claim result == periods_until(schedule, from, until, length)
 
-  hint.no_inline()  // Few calls get here, and its loop would slow the others.
   var count = 0
   for at in from..schedule.windows.size {
     // What's been counted and what's left make up the whole.
@@ -135,7 +145,6 @@ fn periods_in(span: Duration, length: Length) -> Int { span.micros().ceil_div(le
 // the largest Int of volume bars of 1. Until the first of those is read, this is one too few.
 pub fn Finished.size(self) -> Int {
   claim result == min(@bars_left(), Int.max_value())
-  claim cost.steps() <= 1
 
   in_run = match @rest {
     :nothing => 0

@@ -88,23 +88,19 @@ inline fn Builder.time_bars_before(
   proved require identical(@schedule, schedule) and not @is_before_open_end(until)
 
   if not @has_begun { return Finished {} }
-
-  // Usually one bar follows another, and there are no empty ones to count.
-  if @open?.end == until { return Finished { first: @open } }
   lull = if @open is some(bar) {
-    end = min(schedule.windows[@passed].close, until)
-    upcoming = @passed + 1
-    after_gap = if end == until { 0 } else { count_periods(schedule, upcoming, until, length) }
-    Lull { gap: Gap { start: bar.end, end, length }, schedule, upcoming, until, after_gap }
-  } else {
-    after_gap = count_periods(schedule, @passed, until, length)
-    Lull {
-      gap: Gap { start: until, end: until, length },
-      schedule,
-      upcoming: @passed,
-      until,
-      after_gap,
+    // Most calls leave no gap, or stay in their window, and are faster for not counting.
+    if bar.end == until { return Finished { first: bar } }
+    close = schedule.windows[@passed].close
+    gap = Gap { start: bar.end, end: min(close, until), length }
+    if until <= close {
+      within = Lull { gap, schedule, upcoming: @passed + 1, until, after_gap: 0 }
+      return Finished { first: bar, rest: :lull(within) }
     }
+
+    Lull(gap, schedule, @passed + 1, until)
+  } else {
+    Lull(Gap { start: until, end: until, length }, schedule, @passed, until)
   }
 
   Finished { first: @open, rest: :lull(lull) }

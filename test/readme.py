@@ -105,7 +105,8 @@ def vary_first_program(rng):
 
 def vary_stopping_early(rng):
     feed = drawn_feed(rng)
-    printed = run(changed(program_under("Stopping early"), "[(1, 10, 350), (2, 20, 50)]", str(feed)))
+    program = program_under("Stopping early")
+    printed = run(changed(program, "[(1, 10, 350), (2, 20, 50)]", str(feed)))
     shown = total_of(r"(?:quantity|still open:) (\d+)", printed)
     return shown, sum(quantity for _, _, quantity in feed)
 

@@ -34,3 +34,22 @@ test "no call's time grows with the windows that it doesn't pass" {
 
   expect total == size
 }
+
+test "asking how many bars are left doesn't get slower with a longer schedule" {
+  // If each `size` or `next` went through the windows, this would take some 10^10 steps.
+  size = 100_000
+  schedule = schedule_of(List.filled_by(size + 1, i => (i * 10, i * 10 + 5)))
+  (length, in_each) = each((3s, 2), (24h, 1))
+  var builder = Builder(:time(Periods(length)), schedule)
+
+  // The series begins before a window or in one, and either the clock or a trade moves it on.
+  _ = builder.advance(at(each(-1, 0)))
+  last = seen(size * 10, 1, 1)
+  var finished = if each(false, true) { builder.add(last) } else { builder.advance(last.time) }
+  for left in reverse 1..=size * in_each {
+    expect finished.size() == left
+    expect finished.next() is not none
+  }
+
+  expect finished.size() == 0
+}
