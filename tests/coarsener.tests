@@ -124,3 +124,16 @@ test "minutes that are passed on as they finish make whole hours" {
   expect hours.all(hour => hour.summary?.count == 3600)
   expect coarsener.open is none
 }
+
+test "a volume bar that straddles a period is refused, and the periods then lack its quantity" {
+  observations = [seen(10, 1, 10), seen(50, 2, 4), seen(70, 3, 6), seen(80, 4, 10)]
+  fine = build(:volume(10), observations).finished
+  expect fine.map(bar => show(bar))
+    == ["10-10 1/1/1/1 x10", "50-70 2/3/2/3 x10", "80-80 4/4/4/4 x10"]
+
+  var coarsener = Coarsener(:time(Periods(1m)))
+  expect offer(edit coarsener, fine[0]) == []
+  expect coarsener.add(fine[1]) fails Problem.crosses(at(60))
+  expect offer(edit coarsener, fine[2]) == ["0-60 1/1/1/1 x10"]
+  expect show(coarsener.open) == "60-120 4/4/4/4 x10"
+}

@@ -83,3 +83,18 @@ test "the largest observation can follow a partial bar, though size() can't coun
   for _ in 0..3 { expect show(finished.next()) == "310-310 10/10/10/10 x1" }
   expect finished.size() == Int.max_value() - 3
 }
+
+test "after a partial bar, an observation counts only in its first bar, in any copy of them" {
+  var builder = Builder(:volume(10), schedule_of([(0, 100), (200, 300)]))
+  expect builder.add(seen(5, 1, 4)).size() == 0
+  var finished = builder.add(seen(210, 2, 35))
+  expect finished.size() == 4
+  expect show(finished.next()) == "partial 5-5 1/1/1/1 x4"
+
+  three = copy finished
+  _ = finished.next()
+  two = copy finished
+  expect three.map(bar => (bar.quantity(), bar.summary?.count)) == [(10, 1), (10, 0), (10, 0)]
+  expect two.map(bar => (bar.quantity(), bar.summary?.count)) == [(10, 0), (10, 0)]
+  expect builder.open?.quantity() == 5 and builder.open?.summary?.count == 0
+}

@@ -1,7 +1,7 @@
 // Coarsening with a schedule.
 
 import bars {
-  Bar, Builder, Coarsener, Grouping, Observation, Periods, Problem, Rule, Schedule, coarsen,
+  Bar, Builder, Coarsener, Grouping, Observation, Periods, Problem, Rule, Schedule, Series, coarsen,
   coarsen_by_time,
 }
 import ./helpers {
@@ -143,4 +143,40 @@ fn to_the_last_close(rule: Rule, observations: [Observation], schedule: Schedule
 
   if schedule.windows.last() is some(last) { bars.append(builder.advance(last.close).list()) }
   bars
+}
+
+test "with a schedule a week gives a bar for each window, so weeks are coarsened without it" {
+  schedule = schedule_of(List.filled_by(5, day => (day * 86_400, day * 86_400 + 23_400)))
+  weeks = Periods(7 * 24h)
+  var builder = Builder(:time(weeks), schedule), days = List<Bar>()
+  for day in 0..5 {
+    days.append(builder.add(seen(day * 86_400 + 100, day + 1, 10)).list())
+  }
+
+  days.append(builder.advance(at(369_000)).list())
+  expect days.map(bar => show(bar)) == [
+    "0-23400 1/1/1/1 x10",
+    "86400-109800 2/2/2/2 x10",
+    "172800-196200 3/3/3/3 x10",
+    "259200-282600 4/4/4/4 x10",
+    "345600-369000 5/5/5/5 x10",
+  ]
+
+  expect coarsen_by_time(days, weeks, schedule) == Series { finished: days }
+  week = coarsen_by_time(days, weeks)
+  expect shown(week) == ["open: 0-604800 1/5/1/5 x50"]
+  expect week.open?.summary?.average() == 3
+}
+
+test "a coarsener has no clock, so a window's last group stays open until a later window's bar" {
+  schedule = schedule_of([(0, 100), (200, 300)])
+  var builder = Builder(:volume(10), schedule), coarsener = Coarsener(:factor(3), schedule)
+  expect builder.add(seen(5, 1, 20)).map(bar => show_each(coarsener.add(bar))) == [[], []]
+  expect builder.advance(at(150)).size() == 0
+  expect show(coarsener.open) == "5-5 1/1/1/1 x20"
+
+  expect builder.add(seen(210, 2, 10)).map(bar => show_each(coarsener.add(bar)))
+    == [["partial 5-5 1/1/1/1 x20"]]
+
+  expect show(coarsener.open) == "210-210 2/2/2/2 x10"
 }

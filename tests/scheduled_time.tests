@@ -94,3 +94,18 @@ test "the number of bars left falls as they're read, and a copy keeps its own" {
   expect finished.size() == 0
   expect after_two?.size() == 3
 }
+
+test "each window's last period is cut short, whether it's empty or not" {
+  var builder = Builder(:time(Periods(30s)), schedule_of([(0, 100), (200, 300)]))
+  expect builder.add(seen(5, 1, 1)).size() == 0
+  expect show_each(builder.advance(at(100)))
+    == ["0-30 1/1/1/1 x1", "30-60 empty", "60-90 empty", "90-100 empty"]
+
+  expect builder.open is none
+  expect builder.advance(at(200)).size() == 0
+  expect show(builder.open) == "200-230 empty"
+  expect show_each(builder.add(seen(295, 2, 1)))
+    == ["200-230 empty", "230-260 empty", "260-290 empty"]
+
+  expect show(builder.open) == "290-300 2/2/2/2 x1"
+}

@@ -126,3 +126,10 @@ test "following the clock finishes the same bars, only sooner" (moves: List<Move
 
   expect Series { finished, open: builder.open } == build(rule, observations)
 }
+
+test "a time with a digit too many is accepted, and makes the good ones after it late" {
+  var builder = Builder(minutes)
+  expect builder.add(seen(1_799_227_800, 1, 1)).size() == 0
+  expect builder.add(seen(17_992_278_010, 1, 1)).size() == 269_884_170
+  expect builder.add(seen(1_799_227_802, 1, 1)) fails Problem.late(at(17_992_278_010))
+}
