@@ -42,6 +42,12 @@ pub fn Bar.quantity(self) -> NonNegative {
   if @summary is some(seen) { seen.quantity } else { 0 }
 }
 
+pub spec fn quantity_of(bar: Bar?) -> Int {
+  if bar is some(held) { held.quantity() } else { 0 }
+}
+
+pub spec fn count_of(bar: Bar?) -> Int { bar?.summary?.count else 0 }
+
 // Returns the quantity-weighted average, rounded to a whole number, or none if the quantity is 0.
 pub fn Summary.average(self, rounding: Round = :half_even) -> Int? {
   claim (result is none) == (@quantity == 0)

@@ -3,7 +3,8 @@
 
 pub module
 
-part bar, builder, coarsener, combine, combine_terms, finished, periods, schedule, scheduled
+part bar, builder, coarsener, combine, finished, periods, schedule, scheduled
+part terms/coarsening, terms/combining, terms/finished
 
 must not panic
 

@@ -80,18 +80,6 @@ pub fn Coarsener.add(edit self, bar: Bar) -> Finished fails Problem {
   finished
 }
 
-// Whether a coarsener is at the place in its series that these bars would bring it to.
-pub spec fn Coarsener.is_after(self, bars: [Bar]) -> Bool {
-  @reached == bars.last()?.end
-    and if @grouping is :factor(factor) {
-      if @schedule is none {
-        @in_group == bars.size % factor
-      } else {
-        coarsened(bars, @grouping, @schedule) returns made and made.in_group == @in_group
-      }
-    }
-}
-
 // The open bar is edited in place, which is much faster than replacing it. So here and with
 // periods, all that can fail comes before the first change.
 //

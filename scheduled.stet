@@ -105,21 +105,3 @@ inline fn Builder.time_bars_before(
 
   Finished { first: @open, rest: :lull(lull) }
 }
-
-// With time bars and a schedule, whether these are the bars of just the periods that a builder has
-// moved past.
-pub spec fn Finished.leads_from(self, before: Builder, after: Builder) -> Bool {
-  schedule = before.schedule else return true
-  :time(periods) = before.rule else return true
-  if not before.has_begun or before.edge() == after.edge() { return @bars_left() == 0 }
-  if before.open is some(bar) {
-    @is_lull_after(bar, schedule, periods.length, after.edge())
-  } else {
-    @is_lull(schedule, periods.length, before.edge(), after.edge())
-  }
-}
-
-// The time before which a builder has no more time bars to hand over.
-pub spec fn Builder.edge(self) -> Moment {
-  @open?.start else @reached else Moment.epoch() - (1 << 59) * 1us
-}
