@@ -3,7 +3,7 @@
 
 pub module
 
-part bar, builder, coarsener, combine, finished, periods, schedule, scheduled
+part bar, builder, builder_with_schedule, coarsener, combine, finished, periods, schedule
 part terms/coarsening, terms/combining, terms/finished
 
 must not panic

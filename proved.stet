@@ -85,88 +85,6 @@ pub fn stopping_early_loses_nothing(
 
 spec fn unread(kept: [Finished]) -> Int { kept.sum(bars => bars.quantity()) }
 
-// A volume bar that's handed over holds exactly its target, unless it's partial, and then it holds
-// less, as the open one does. Without a schedule, none is partial. A bar's target is the latest
-// that was accepted when it was handed over. That goes by the calls alone, and the builder reports
-// it.
-pub fn volume_bars_are_exact(first: Positive, schedule: Schedule?, calls: [Call]) -> Targeted {
-  claim every (bar, target) in result.finished {
-    if bar.is_partial {
-      schedule is not none and bar.quantity() < target
-    } else {
-      bar.quantity() == target
-    }
-  }
-
-  claim quantity_of(result.builder.open) < result.target
-  claim result.builder.rule == :volume(result.target)
-
-  var builder = Builder(:volume(first), schedule), target = first
-  var accepted = List<Observation>()
-  var finished = List<(Bar, Positive)>()
-  for call in calls {
-    invariant builder.rule == :volume(target)
-
-    var bars = make_call(edit builder, call, edit accepted) catch _ { continue }
-    if call is :set_target(next) { target = next }
-    while bars.next() is some(bar) {
-      invariant bars.each_holds(target)
-      invariant if schedule is none { not bars.has_partial() }
-
-      finished.push((bar, target))
-    }
-  }
-
-  Targeted { finished, builder, target }
-}
-
-// Each bar that a builder has handed over with its target, and the target that it was last given.
-pub data Targeted { finished: List<(Bar, Positive)>, builder: Builder, target: Positive }
-
-// Time bars cover one period each, with no gap or overlap, from the first observation to the last.
-// Each of them is true to the observations in its period.
-pub fn time_bars_are_true(periods: Periods, calls: [Call]) -> Outcome {
-  claim if result.open is some(open) {
-    is_unbroken(result.finished, periods, open.start)
-      and periods.has(open)
-      and (every bar in result.finished { is_true_to(bar, result.accepted) })
-      and is_true_to(open, result.accepted)
-      and all_between(result.accepted, (result.finished.first() else open).start, open.end)
-  } else {
-    result.accepted.is_empty() and result.finished.is_empty()
-  }
-
-  var builder = Builder(:time(periods)), accepted = List<Observation>(), finished = List<Bar>()
-  for call in calls {
-    invariant builder.rule == :time(periods)
-    invariant if builder.open is none { accepted.is_empty() and finished.is_empty() }
-    invariant if builder.open is some(open) { is_unbroken(finished, periods, open.start) }
-    invariant if builder.open is some(open) { is_true_to(open, accepted) }
-    invariant if builder.open is some(open) {
-      all_between(accepted, (finished.first() else open).start, open.end)
-    }
-
-    invariant every bar in finished { is_true_to(bar, accepted) }
-
-    var bars = make_call(edit builder, call, edit accepted) catch _ { continue }
-    first = bars.next() else continue
-    finished.push(first)
-    spec origin = finished[0].start
-    while bars.next() is some(bar) {
-      invariant finished.last() is some(last)
-        and builder.open is some(open)
-        and bars.is_gap(periods, last.end, open.start)
-        and is_unbroken(finished, periods, last.end)
-        and first.end <= last.end
-        and finished[0].start == origin
-
-      finished.push(bar)
-    }
-  }
-
-  Outcome { accepted, finished, open: builder.open }
-}
-
 // After any calls, an observation is refused as late just if an accepted call has overtaken it.
 // This goes by the calls alone, and not by the time that the builder says it has reached.
 pub fn only_the_overtaken_are_late(
@@ -268,35 +186,6 @@ pub proof fn no_bar_contradicts_itself(bar: Bar) {
   claim bar.quantity() == (bar.summary?.quantity else 0)
 }
 
-// Whether each bar covers a period and ends where the next starts, and the last ends at `end`.
-spec fn is_unbroken(bars: [Bar], periods: Periods, end: Moment) -> Bool {
-  (every bar in bars { periods.has(bar) and bar.end <= end })
-    and (every at in 1..bars.size { bars[at - 1].end == bars[at].start })
-    and if bars.last() is some(last) { last.end == end }
-}
-
-// Whether a bar is empty just if nothing was observed in its period, and otherwise has the highest
-// and lowest values that were.
-spec fn is_true_to(bar: Bar, observations: [Observation]) -> Bool {
-  if bar.summary is some(seen) {
-    (every each in observations {
-      if is_in(each, bar) { seen.low <= each.value <= seen.high }
-    })
-      and (any each in observations { is_in(each, bar) and each.value == seen.high })
-      and (any each in observations { is_in(each, bar) and each.value == seen.low })
-  } else {
-    every each in observations { not is_in(each, bar) }
-  }
-}
-
-spec fn is_in(observation: Observation, bar: Bar) -> Bool {
-  bar.start <= observation.time < bar.end
-}
-
-spec fn all_between(observations: [Observation], start: Moment, end: Moment) -> Bool {
-  every each in observations { start <= each.time < end }
-}
-
 fn make_call(edit builder: Builder, call: Call, edit accepted: List<Observation>) -> Finished {
   match call {
     :add(observation) => {
@@ -307,6 +196,13 @@ fn make_call(edit builder: Builder, call: Call, edit accepted: List<Observation>
     :advance(now) => builder.advance(now)
     :set_target(target) => builder.set_target(target)
   }
+}
+
+// Reads all of a result that has at most one bar. Its caller has to prove that, so none is left.
+fn only_bar(edit bars: Finished) -> Bar? {
+  proved require bars.bars_left() <= 1
+
+  bars.next()
 }
 
 spec fn received(observations: [Observation]) -> Int { observations.sum(each => each.quantity) }

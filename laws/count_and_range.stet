@@ -91,13 +91,6 @@ pub fn range_bars_are_full(limit: NonNegative, schedule: Schedule?, calls: [Call
   Outcome { accepted, finished, open: builder.open }
 }
 
-// Under these rules, no call finishes more than one bar.
-fn only_bar(edit bars: Finished) -> Bar? {
-  proved require bars.bars_left() <= 1
-
-  bars.next()
-}
-
 // Whether the last bar is that of as many of the last observations as it counts, and so on back to
 // the first of each.
 spec fn are_bars_of(earlier: [Bar], last: Bar?, observations: [Observation]) -> Bool {

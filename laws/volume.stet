@@ -2,6 +2,44 @@
 
 part of proved
 
+// A volume bar that's handed over holds exactly its target, unless it's partial, and then it holds
+// less, as the open one does. Without a schedule, none is partial. A bar's target is the latest
+// that was accepted when it was handed over. That goes by the calls alone, and the builder reports
+// it.
+pub fn volume_bars_are_exact(first: Positive, schedule: Schedule?, calls: [Call]) -> Targeted {
+  claim every (bar, target) in result.finished {
+    if bar.is_partial {
+      schedule is not none and bar.quantity() < target
+    } else {
+      bar.quantity() == target
+    }
+  }
+
+  claim quantity_of(result.builder.open) < result.target
+  claim result.builder.rule == :volume(result.target)
+
+  var builder = Builder(:volume(first), schedule), target = first
+  var accepted = List<Observation>()
+  var finished = List<(Bar, Positive)>()
+  for call in calls {
+    invariant builder.rule == :volume(target)
+
+    var bars = make_call(edit builder, call, edit accepted) catch _ { continue }
+    if call is :set_target(next) { target = next }
+    while bars.next() is some(bar) {
+      invariant bars.each_holds(target)
+      invariant if schedule is none { not bars.has_partial() }
+
+      finished.push((bar, target))
+    }
+  }
+
+  Targeted { finished, builder, target }
+}
+
+// Each bar that a builder has handed over with its target, and the target that it was last given.
+pub data Targeted { finished: List<(Bar, Positive)>, builder: Builder, target: Positive }
+
 // With the observations' quantities laid end to end, each volume bar sums up the next `target`
 // units. So every unit is in one bar, at the value that it was observed with. This is for a target
 // that's never changed.
