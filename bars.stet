@@ -3,7 +3,7 @@
 
 pub module
 
-part bar, builder, builder_with_schedule, coarsener, combine, finished, periods, schedule
+part bar, builder, builder_with_schedule, coarsener, combine, finished, gap, periods, schedule
 part terms/coarsening, terms/combining, terms/finished
 
 must not panic

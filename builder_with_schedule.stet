@@ -88,20 +88,8 @@ inline fn Builder.time_bars_before(
   proved require identical(@schedule, schedule) and not @is_before_open_end(until)
 
   if not @has_begun { return Finished {} }
-  lull = if @open is some(bar) {
-    // Most calls leave no gap, or stay in their window, and are faster for not counting.
-    if bar.end == until { return Finished { first: bar } }
-    close = schedule.windows[@passed].close
-    gap = Gap { start: bar.end, end: min(close, until), length }
-    if until <= close {
-      within = Lull { gap, schedule, upcoming: @passed + 1, until, after_gap: 0 }
-      return Finished { first: bar, rest: :lull(within) }
-    }
-
-    Lull(gap, schedule, @passed + 1, until)
-  } else {
-    Lull(Gap { start: until, end: until, length }, schedule, @passed, until)
-  }
-
-  Finished { first: @open, rest: :lull(lull) }
+  window = schedule.windows.get(@passed) else return Finished {}
+  start = @open?.end else window.open
+  if until <= start { return Finished { first: @open } }
+  Finished { first: @open, rest: :gap(Gap.in_windows(schedule, @passed, start, until, length)) }
 }

@@ -156,7 +156,7 @@ fn read_time_bars(
   prove schedule.has_period(first, periods.length)
   while bars.next() is some(bar) {
     invariant made.last() is some(last)
-      and bars.is_lull(schedule, periods.length, last.end, after.edge())
+      and bars.is_scheduled_gap(schedule, periods.length, last.end, after.edge())
     invariant follow_each_other(made, schedule)
 
     made.push(bar)

@@ -8,16 +8,19 @@ pub spec fn Finished.bars_left(self) -> Int {
     :nothing => 0
     :copies(_, left) => left
     :pieces(_, copies) => 1 + copies
-    :gap(gap) => (gap.end - gap.start) / gap.length
-    :lull(lull) => lull.bars_left()
+    :gap(gap) => gap.bars_left()
   }
 
   in_run + if @first is none { 0 } else { 1 }
 }
 
-spec fn Lull.bars_left(self) -> Int {
-  periods_in(@gap.end - @gap.start, @gap.length)
-    + periods_until(@schedule, @upcoming, @until, @gap.length)
+spec fn Gap.bars_left(self) -> Int {
+  periods_in(@end - @start, @length)
+    + if @later is some(later) {
+      periods_until(later.schedule, later.next, later.until, @length)
+    } else {
+      0
+    }
 }
 
 // How many periods are before `until` in the windows from this index on.
@@ -37,7 +40,7 @@ pub spec fn Finished.quantity(self) -> Int {
   quantity_of(@first) + match @rest {
     :copies(bar, left) => bar.quantity() * left
     :pieces(bar, copies) => bar.quantity() * (1 + copies)
-    :nothing | :gap(_) | :lull(_) => 0
+    :nothing | :gap(_) => 0
   }
 }
 
@@ -47,7 +50,7 @@ pub spec fn Finished.each_holds(self, target: Int) -> Bool {
     :nothing => true
     :copies(bar, left) => left == 0 or bar.meets(target)
     :pieces(bar, _) => bar.meets(target)
-    :gap(_) | :lull(_) => false
+    :gap(_) => false
   }
 }
 
@@ -60,9 +63,13 @@ pub spec fn Finished.lies_within(self, schedule: Schedule) -> Bool {
   (if @first is some(bar) { schedule.holds(bar) }) and match @rest {
     :nothing => true
     :copies(bar, _) | :pieces(bar, _) => schedule.holds(bar)
-    :gap(_) => false
-    :lull(lull) => identical(lull.schedule, schedule)
+    :gap(gap) => gap.lies_within(schedule)
   }
+}
+
+spec fn Gap.lies_within(self, schedule: Schedule) -> Bool {
+  (any window in schedule.windows { window.open <= @start and @end <= window.close })
+    and if @later is some(later) { identical(later.schedule, schedule) }
 }
 
 pub spec fn Finished.has_partial(self) -> Bool {
@@ -81,13 +88,14 @@ pub spec fn Finished.is_gap(self, periods: Periods, start: Moment, end: Moment) 
     and gap.start == start
     and gap.end == end
     and gap.length == periods.length
+    and gap.later is none
     and periods.has_boundary(start)
     and periods.has_boundary(end)
 }
 
 // Whether the bars that are left are just the empty ones of the windows' periods from `start` to
 // `end`.
-pub spec fn Finished.is_lull(
+pub spec fn Finished.is_scheduled_gap(
   self,
   schedule: Schedule,
   length: Length,
@@ -96,41 +104,47 @@ pub spec fn Finished.is_lull(
 ) -> Bool {
   @first is none and match @rest {
     :nothing => schedule.is_shut(start, end)
-    :lull(lull) => identical(lull.schedule, schedule)
-      and lull.gap.length == length
-      and lull.until == end
-      and lull.starts_at(start)
-    :copies(_, _) | :pieces(_, _) | :gap(_) => false
+    :gap(gap) => gap.length == length and gap.fills(schedule, start, end)
+    :copies(_, _) | :pieces(_, _) => false
   }
 }
 
 // The same, after this bar.
-pub spec fn Finished.is_lull_after(
+pub spec fn Finished.is_scheduled_gap_after(
   self,
   bar: Bar,
   schedule: Schedule,
   length: Length,
   end: Moment,
 ) -> Bool {
-  @first == bar and Finished { first: none, rest: @rest }.is_lull(schedule, length, bar.end, end)
+  @first == bar
+    and Finished { first: none, rest: @rest }.is_scheduled_gap(schedule, length, bar.end, end)
 }
 
-// Whether a lull has yet to make just the periods from this time on, and won't cut one short.
-spec fn Lull.starts_at(self, start: Moment) -> Bool {
-  windows = @schedule.windows
-  start <= @until
+// Whether a gap has yet to make just the windows' periods between these times, and won't cut one
+// short.
+spec fn Gap.fills(self, schedule: Schedule, from: Moment, until: Moment) -> Bool {
+  windows = schedule.windows
+  from <= until
+    and @start == from
     and (every window in windows {
-      if window.covers(@until) { window.has_boundary(@until, @gap.length) }
+      if window.covers(until) { window.has_boundary(until, @length) }
     })
-    and if @gap.start < @gap.end {
-      windows.get(@upcoming - 1) is some(window)
-        and @gap.start == start
-        and window.has_boundary(start, @gap.length)
-        and @gap.end == min(window.close, @until)
+    and if @later is some(later) {
+      identical(later.schedule, schedule)
+        and later.until == until
+        and windows.get(later.next - 1) is some(window)
+        and @is_rest_of(window, until)
     } else {
-      (if windows.get(@upcoming - 1) is some(window) { min(window.close, @until) <= start })
-        and if windows.get(@upcoming) is some(window) { start <= window.open }
+      @end == until and any window in windows { @is_rest_of(window, until) }
     }
+}
+
+// Whether a gap's `start` and `end` take in the periods that a window has left before a time.
+spec fn Gap.is_rest_of(self, window: Window, until: Moment) -> Bool {
+  window.open <= @start
+    and @end == min(window.close, until)
+    and (@start == @end or window.has_boundary(@start, @length))
 }
 
 // With time bars and a schedule, whether these are the bars of just the periods that a builder has
@@ -140,9 +154,9 @@ pub spec fn Finished.leads_from(self, before: Builder, after: Builder) -> Bool {
   :time(periods) = before.rule else return true
   if not before.has_begun or before.edge() == after.edge() { return @bars_left() == 0 }
   if before.open is some(bar) {
-    @is_lull_after(bar, schedule, periods.length, after.edge())
+    @is_scheduled_gap_after(bar, schedule, periods.length, after.edge())
   } else {
-    @is_lull(schedule, periods.length, before.edge(), after.edge())
+    @is_scheduled_gap(schedule, periods.length, before.edge(), after.edge())
   }
 }
 
