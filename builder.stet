@@ -81,19 +81,10 @@ pub fn Builder.add(edit self, observation: Observation) -> Finished fails Proble
   }
 
   if @reached is some(time) and observation.time < time { fail :late(time) }
-  step = if @schedule is some(schedule) {
-    at = schedule.index_at(observation.time, from: @passed)
-    in_window = @add_in_window(observation, schedule, at)
-    @passed = at
-    @has_begun = true
-    in_window
-  } else {
-    add_by_rule(@open, observation, @rule)
-  }
-
-  @open = step.open
+  if @schedule is some(schedule) { return @add_in_window(observation, schedule) }
+  finished = add_by_rule(edit @open, observation, @rule)
   @reached = observation.time
-  step.finished
+  finished
 }
 
 // Says that time has passed, and returns the time bars that ended at or before `now`. Without this,
@@ -174,7 +165,7 @@ pub fn Builder.set_target(edit self, target: Positive) -> Finished fails Problem
 
   claim if succeeds {
     if quantity_of(old @open) == target {
-      identical(result, Finished { first: old @open }) and @open is none
+      identical(result, Finished { ended: old @open }) and @open is none
     } else {
       result.bars_left() == 0 and @open == old @open
     }
@@ -188,7 +179,7 @@ pub fn Builder.set_target(edit self, target: Positive) -> Finished fails Problem
   held = @open?.quantity() else 0
   if held > target { fail :overfull(held) }
   @rule = :volume(target)
-  if held == target { Finished { first: @open.take() } } else { Finished {} }
+  if held == target { Finished { ended: @open.take() } } else { Finished {} }
 }
 
 fn Builder.is_before_open_end(self, time: Moment) -> Bool { @open is some(bar) and time < bar.end }
@@ -228,10 +219,9 @@ pub spec fn Builder.is_unmoved_by(self, now: Moment) -> Bool {
   if @rule is :time(_) { @open is some(bar) and now < bar.end } else { not @has_close_by(now) }
 }
 
-// What a call leads to. A builder only changes once all of this has been worked out.
-data Step { finished: Finished = Finished {}, open: Bar? = none }
-
-fn add_by_rule(open: Bar?, observation: Observation, rule: Rule) -> Step fails Problem {
+// The open bar is edited in place, which is much faster than replacing it. So under each rule, all
+// that can fail comes before the first change.
+fn add_by_rule(edit open: Bar?, observation: Observation, rule: Rule) -> Finished fails Problem {
   require is_in_order(open?.summary, observation.time)
   proved require if open is some(bar) and rule is :time(periods) {
     bar.start <= observation.time and (periods.has(bar) or observation.time < bar.end)
@@ -240,26 +230,30 @@ fn add_by_rule(open: Bar?, observation: Observation, rule: Rule) -> Step fails P
   proved require if rule is :volume(target) { quantity_of(open) < target }
 
   match rule {
-    :time(periods) => add_by_time(open, observation, periods)
-    :count(target) => add_by_count(open?.summary, observation, target)
-    :volume(target) => add_by_volume(open?.summary, observation, target)
-    :range(limit) => add_by_range(open?.summary, observation, limit)
+    :time(periods) => add_by_time(edit open, observation, periods)
+    :count(target) => add_by_count(edit open, observation, target)
+    :volume(target) => add_by_volume(edit open, observation, target)
+    :range(limit) => add_by_range(edit open, observation, limit)
   }
 }
 
-fn add_by_time(open: Bar?, observation: Observation, periods: Periods) -> Step fails Problem {
+fn add_by_time(edit open: Bar?, observation: Observation, periods: Periods) -> Finished
+    fails Problem {
   require is_in_order(open?.summary, observation.time)
   proved require if open is some(bar) {
     bar.start <= observation.time and (periods.has(bar) or observation.time < bar.end)
   }
 
   incoming = Summary.of_one(observation)
-  if open is some(bar) and observation.time < bar.end {
-    return Step { open: Bar { ..bar, summary: extended(bar.summary, incoming) } }
+  if edit open is some(bar) and observation.time < bar.end {
+    bar.summary = extended(bar.summary, incoming)
+    return Finished {}
   }
 
   next = periods.bar_at(observation.time)
-  Step { finished: finished_before(next, open, periods), open: Bar { ..next, summary: incoming } }
+  finished = finished_before(next, open, periods)
+  open = Bar { ..next, summary: incoming }
+  finished
 }
 
 // Returns the time bar that was open, and an empty one for each period between it and the next.
@@ -267,59 +261,69 @@ fn finished_before(next: Bar, open: Bar?, periods: Periods) -> Finished {
   require if open is some(bar) { bar.end <= next.start }
 
   bar = open else return Finished {}
+
+  // Most calls leave no gap, and are faster for not making one.
+  if bar.end == next.start { return Finished { ended: bar } }
   Finished {
-    first: bar,
+    ended: bar,
     rest: :gap(Gap { start: bar.end, end: next.start, length: periods.length }),
   }
 }
 
-fn add_by_count(held: Summary?, observation: Observation, target: Positive) -> Step fails Problem {
-  require is_in_order(held, observation.time)
+fn add_by_count(edit open: Bar?, observation: Observation, target: Positive) -> Finished
+    fails Problem {
+  require is_in_order(open?.summary, observation.time)
 
-  summary = extended(held, Summary.of_one(observation))
-  bar = Bar.around(summary)
+  summary = extended(open?.summary, Summary.of_one(observation))
   if summary.count >= target {
-    Step { finished: Finished { first: bar } }
-  } else {
-    Step { open: bar }
+    open = none
+    return Finished { filled: Bar.around(summary) }
   }
+
+  open = Bar.around(summary)
+  Finished {}
 }
 
 // An observation that fills the bar is cut into the piece that does so, as many whole bars as the
 // excess makes, and a remainder that opens the next bar.
-fn add_by_volume(held: Summary?, observation: Observation, target: Positive) -> Step fails Problem {
-  require is_in_order(held, observation.time), (held?.quantity else 0) < target
+fn add_by_volume(edit open: Bar?, observation: Observation, target: Positive) -> Finished
+    fails Problem {
+  require is_in_order(open?.summary, observation.time), (open?.quantity() else 0) < target
 
-  room = target - (held?.quantity else 0)
+  room = target - (open?.quantity() else 0)
   if observation.quantity < room {
-    return Step { open: Bar.around(extended(held, Summary.of_one(observation))) }
+    open = Bar.around(extended(open?.summary, Summary.of_one(observation)))
+    return Finished {}
   }
 
-  filled = extended(held, Summary.of_one(Observation { ..observation, quantity: room }))
+  filled = extended(open?.summary, Summary.of_one(Observation { ..observation, quantity: room }))
   excess = observation.quantity - room
-  whole_bars = Run.copies(carried_over(observation, target), excess / target)
-  remainder = excess % target
-  Step {
-    finished: Finished { first: Bar.around(filled), rest: whole_bars },
-    open: if remainder > 0 { carried_over(observation, remainder) } else { none },
+  remainder = Observation { ..observation, quantity: excess % target }
+  open = if remainder.quantity > 0 { carried_over(remainder) } else { none }
+  Finished {
+    filled: Bar.around(filled),
+    rest: :excess(Observation { ..observation, quantity: target }, excess / target),
   }
 }
 
 // Returns a bar of a later piece of an observation, which has been counted where it began.
-fn carried_over(observation: Observation, quantity: Positive) -> Bar {
-  Bar.around(Summary { ..Summary.of_one(Observation { ..observation, quantity }), count: 0 })
+fn carried_over(piece: Observation) -> Bar {
+  Bar.around(Summary { ..Summary.of_one(piece), count: 0 })
 }
 
-fn add_by_range(held: Summary?, observation: Observation, limit: NonNegative) -> Step
+fn add_by_range(edit open: Bar?, observation: Observation, limit: NonNegative) -> Finished
     fails Problem {
-  require is_in_order(held, observation.time)
+  require is_in_order(open?.summary, observation.time)
 
   incoming = Summary.of_one(observation)
-  if held is some(seen) and range_with(seen, observation.value) > limit {
-    return Step { finished: Finished { first: Bar.around(seen) }, open: Bar.around(incoming) }
+  if open?.summary is some(seen) and range_with(seen, observation.value) > limit {
+    ended = Bar.around(seen)
+    open = Bar.around(incoming)
+    return Finished { ended }
   }
 
-  Step { open: Bar.around(extended(held, incoming)) }
+  open = Bar.around(extended(open?.summary, incoming))
+  Finished {}
 }
 
 // The distance between two Ints may not fit in one.

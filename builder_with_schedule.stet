@@ -2,38 +2,36 @@
 
 part of bars
 
-// Works out what comes of an observation that's in the window at this index.
-fn Builder.add_in_window(self, observation: Observation, schedule: Schedule, at: Size) -> Step
+// Adds an observation that isn't late, and moves on to its window.
+fn Builder.add_in_window(edit self, observation: Observation, schedule: Schedule) -> Finished
     fails Problem {
   proved require identical(@schedule, schedule) and not @is_late(observation)
-  proved require @passed <= at < schedule.windows.size
-    and schedule.windows[at].covers(observation.time)
 
-  if @rule is :time(periods) and not @is_before_open_end(observation.time) {
+  at = schedule.index_at(observation.time, from: @passed)
+  finished = if @rule is :time(periods) and not @is_before_open_end(observation.time) {
     next = schedule.windows[at].bar_at(observation.time, periods.length)
-    return Step {
-      finished: @time_bars_before(next.start, schedule, periods.length),
-      open: Bar { ..next, summary: Summary.of_one(observation) },
-    }
+    before = @time_bars_before(next.start, schedule, periods.length)
+    @open = Bar { ..next, summary: Summary.of_one(observation) }
+    before
+  } else if at > @passed {
+    add_after_close(edit @open, observation, @rule)
+  } else {
+    add_by_rule(edit @open, observation, @rule)
   }
 
-  if at > @passed and @open is some(bar) { return add_after_close(bar, observation, @rule) }
-  add_by_rule(@open, observation, @rule)
+  @reached = observation.time
+  @passed = at
+  @has_begun = true
+  finished
 }
 
-// Hands over the bar that a close has ended, and starts afresh. In a new window, an observation can
-// only finish bars that are made of its own pieces.
-fn add_after_close(ended: Bar, observation: Observation, rule: Rule) -> Step fails Problem {
+// Hands over any bar that a close has ended, and starts afresh.
+fn add_after_close(edit open: Bar?, observation: Observation, rule: Rule) -> Finished
+    fails Problem {
   proved require rule is not :time(_)
 
-  afresh = add_by_rule(none, observation, rule)
-  rest: Run = if afresh.finished.first is some(bar) {
-    :pieces(bar, afresh.finished.size() - 1)
-  } else {
-    :nothing
-  }
-
-  Step { finished: Finished { first: ended.as_partial(), rest }, open: afresh.open }
+  ended = open.take()?.as_partial()
+  Finished { ..add_by_rule(edit open, observation, rule), ended }
 }
 
 // Moves past the windows that have closed by `now`, and returns the bar that this ends, if any.
@@ -44,7 +42,7 @@ fn Builder.advance_past_closes(edit self, now: Moment, schedule: Schedule) -> Fi
   if passed == @passed { return Finished {} }
   @reached = schedule.windows[passed - 1].close
   @passed = passed
-  Finished { first: @open.take()?.as_partial() }
+  Finished { ended: @open.take()?.as_partial() }
 }
 
 // Moves on to the time bar that `now` is in, or to none if it's outside the windows.
@@ -58,20 +56,24 @@ fn Builder.advance_time_bars(
   proved require @rule is :time(periods) and periods.length == length
 
   passed = schedule.closed_by(now, from: @passed)
-  next = if schedule.windows.get(passed) is some(window) and window.open <= now {
-    window.bar_at(now, length)
-  } else {
-    none
+  if schedule.windows.get(passed) is some(window) and window.open <= now {
+    next = window.bar_at(now, length)
+    finished = @time_bars_before(next.start, schedule, length)
+    @open = next
+    @reached = next.start
+    @passed = passed
+    @has_begun = true
+    return finished
   }
 
-  reached = next?.start else schedule.windows[..passed].last()?.close
+  reached = schedule.windows[..passed].last()?.close
   finished = if reached is some(time) {
     @time_bars_before(time, schedule, length)
   } else {
     Finished {}
   }
 
-  @open = next
+  @open = none
   @reached = reached
   @passed = passed
   @has_begun = true
@@ -90,6 +92,6 @@ inline fn Builder.time_bars_before(
   if not @has_begun { return Finished {} }
   window = schedule.windows.get(@passed) else return Finished {}
   start = @open?.end else window.open
-  if until <= start { return Finished { first: @open } }
-  Finished { first: @open, rest: :gap(Gap.in_windows(schedule, @passed, start, until, length)) }
+  if until <= start { return Finished { ended: @open } }
+  Finished { ended: @open, rest: :gap(Gap.in_windows(schedule, @passed, start, until, length)) }
 }

@@ -94,24 +94,25 @@ fn add_to_group(
   require size < factor
 
   if window is some(within) { check_ends_by(bar, within.close) }
-  var finished = Finished {}
+  is_at_close = window is some(within) and (bar.is_partial or bar.end == within.close)
   if edit open is some(whole) and not (window is some(within) and whole.start < within.open) {
     whole.join(bar)
     size += 1
-  } else {
-    if open is some(earlier) { finished.first = earlier.as_partial() }
-    open = bar
-    size = 1
-  }
-
-  is_at_close = window is some(within) and (bar.is_partial or bar.end == within.close)
-  if (size == factor or is_at_close) and open is some(whole) {
-    finished.rest = :copies(if size < factor { whole.as_partial() } else { whole }, 1)
-    open = none
+    if size < factor and not is_at_close { return Finished {} }
+    if size < factor { whole.is_partial = true }
     size = 0
+    return Finished { filled: open.take() }
   }
 
-  finished
+  // This bar begins a group, so any that's still open was cut short by a close.
+  if factor == 1 or is_at_close {
+    size = 0
+    filled = if factor == 1 { bar } else { bar.as_partial() }
+    return Finished { ended: open.take()?.as_partial(), filled }
+  }
+
+  size = 1
+  Finished { ended: replace(edit open, bar)?.as_partial() }
 }
 
 // A bar from a later period finishes the one that was open, and may reach the end of its own too.
@@ -123,21 +124,15 @@ fn add_to_period(edit open: Bar?, bar: Bar, periods: Periods, window: Window?) -
 
   require if window is some(within) { within.open <= bar.start < within.close }
 
-  var finished = Finished {}
   if edit open is some(whole) and bar.start < whole.end {
     whole.absorb(bar)
-  } else {
-    whole = absorbed(period_at(bar.start, periods, window), bar)
-    finished.first = open
-    open = whole
+    if bar.end < whole.end { return Finished {} }
+    return Finished { filled: open.take() }
   }
 
-  if open is some(whole) and bar.end == whole.end {
-    finished.rest = :copies(whole, 1)
-    open = none
-  }
-
-  finished
+  whole = absorbed(period_at(bar.start, periods, window), bar)
+  if bar.end == whole.end { return Finished { ended: open.take(), filled: whole } }
+  Finished { ended: replace(edit open, whole) }
 }
 
 // Returns the empty bar of the period that a time is in, which is part of its window if it has one.

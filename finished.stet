@@ -9,17 +9,17 @@ part of bars
 //
 // One observation can finish any number of bars, so they're only made as they're read. This takes
 // the same memory however many there are.
-pub type Finished { first: Bar? = none, rest: Run = :nothing }
+pub type Finished {
+  ended: Bar? = none,   // The bar that was open, if the call ended it without adding to it.
+  filled: Bar? = none,  // The bar that the call added to, if that finished it.
+  rest: Run = :nothing,
+}
 
 // Bars that are alike enough to be described all at once.
 type Run =
   | nothing
-  | copies(Bar, RunLength)
-  | pieces(Bar, RunLength)  // A bar that an observation begins in, and copies that don't count it.
+  | excess(Observation, NonNegative)  // This many volume bars, which each hold this piece.
   | gap(Gap)
-
-// It leaves room to count the bar that comes before the run.
-type RunLength = Int where 0 <= it < Int.max_value()
 
 pub Finished is Iterator {
   fn next(edit self) -> Bar? {
@@ -31,18 +31,20 @@ pub Finished is Iterator {
       (old self).quantity() == 0 and @quantity() == 0
     }
 
-    if @first is not none { return @first.take() }
-    if edit @rest is :gap(gap) { return gap.next() }
-    match @rest {
-      :copies(bar, left) if left > 0 => {
-        @rest = :copies(bar, left - 1)
-        bar
+    if @ended is not none { return @ended.take() }
+
+    // This bar has only just been written, and `take` would stall as it copied it in one block.
+    if @filled is some(Bar { start, end, summary, is_partial }) {
+      @filled = none
+      return Bar { start, end, summary, is_partial }
+    }
+
+    match edit @rest {
+      :excess(piece, left) if left > 0 => {
+        left -= 1
+        carried_over(piece)
       }
-      :pieces(bar, copies) => {
-        uncounted = Bar { ..bar, summary: bar.summary.map(seen => Summary { ..seen, count: 0 }) }
-        @rest = :copies(uncounted, copies)
-        bar
-      }
+      :gap(gap) => gap.next()
       else => none
     }
   }
@@ -57,10 +59,9 @@ pub fn Finished.size(self) -> Int {
 
   in_run = match @rest {
     :nothing => 0
-    :copies(_, left) => left
-    :pieces(_, copies) => 1 + copies
+    :excess(_, left) => left
     :gap(gap) => gap.size()
   }
 
-  in_run.saturating_add(if @first is none { 0 } else { 1 })
+  in_run.saturating_add(Int(@ended is not none) + Int(@filled is not none))
 }

@@ -6,12 +6,11 @@ part of bars
 pub spec fn Finished.bars_left(self) -> Int {
   in_run = match @rest {
     :nothing => 0
-    :copies(_, left) => left
-    :pieces(_, copies) => 1 + copies
+    :excess(_, left) => left
     :gap(gap) => gap.bars_left()
   }
 
-  in_run + if @first is none { 0 } else { 1 }
+  (if @ended is none { 0 } else { 1 }) + (if @filled is none { 0 } else { 1 }) + in_run
 }
 
 spec fn Gap.bars_left(self) -> Int {
@@ -37,21 +36,21 @@ spec fn periods_until(schedule: Schedule, at: Int, until: Moment, length: Length
 
 // The total quantity of the bars that are left.
 pub spec fn Finished.quantity(self) -> Int {
-  quantity_of(@first) + match @rest {
-    :copies(bar, left) => bar.quantity() * left
-    :pieces(bar, copies) => bar.quantity() * (1 + copies)
+  quantity_of(@ended) + quantity_of(@filled) + match @rest {
+    :excess(piece, left) => piece.quantity * left
     :nothing | :gap(_) => 0
   }
 }
 
 // Whether each bar that's left holds exactly this quantity, or less if it's partial.
 pub spec fn Finished.each_holds(self, target: Int) -> Bool {
-  (if @first is some(bar) { bar.meets(target) }) and match @rest {
-    :nothing => true
-    :copies(bar, left) => left == 0 or bar.meets(target)
-    :pieces(bar, _) => bar.meets(target)
-    :gap(_) => false
-  }
+  (if @ended is some(bar) { bar.meets(target) })
+    and (if @filled is some(bar) { bar.meets(target) })
+    and match @rest {
+      :nothing => true
+      :excess(piece, left) => left == 0 or piece.quantity == target
+      :gap(_) => false
+    }
 }
 
 pub spec fn Bar.meets(self, target: Int) -> Bool {
@@ -60,11 +59,13 @@ pub spec fn Bar.meets(self, target: Int) -> Bool {
 
 // Whether each bar that's left, and its observations, lie within one of a schedule's windows.
 pub spec fn Finished.lies_within(self, schedule: Schedule) -> Bool {
-  (if @first is some(bar) { schedule.holds(bar) }) and match @rest {
-    :nothing => true
-    :copies(bar, _) | :pieces(bar, _) => schedule.holds(bar)
-    :gap(gap) => gap.lies_within(schedule)
-  }
+  (if @ended is some(bar) { schedule.holds(bar) })
+    and (if @filled is some(bar) { schedule.holds(bar) })
+    and match @rest {
+      :nothing => true
+      :excess(piece, _) => schedule.covers(piece.time)
+      :gap(gap) => gap.lies_within(schedule)
+    }
 }
 
 spec fn Gap.lies_within(self, schedule: Schedule) -> Bool {
@@ -73,24 +74,24 @@ spec fn Gap.lies_within(self, schedule: Schedule) -> Bool {
 }
 
 pub spec fn Finished.has_partial(self) -> Bool {
-  @first?.is_partial == true or (@rest is :copies(bar, _) | :pieces(bar, _) and bar.is_partial)
+  @ended?.is_partial == true or @filled?.is_partial == true
 }
+
+spec fn Finished.is_just_a_run(self) -> Bool { @ended is none and @filled is none }
 
 // The bar that all those left are copies of, if they're a run of that kind.
 pub spec fn Finished.repeated(self) -> Bar? {
-  if @first is none and @rest is :copies(bar, _) { bar } else { none }
+  if @is_just_a_run() and @rest is :excess(piece, _) { carried_over(piece) } else { none }
 }
 
 // Whether the bars that are left are just the empty ones of the periods from `start` to `end`.
 pub spec fn Finished.is_gap(self, periods: Periods, start: Moment, end: Moment) -> Bool {
-  @first is none
-    and @rest is :gap(gap)
-    and gap.start == start
-    and gap.end == end
-    and gap.length == periods.length
-    and gap.later is none
-    and periods.has_boundary(start)
-    and periods.has_boundary(end)
+  @is_just_a_run() and periods.has_boundary(start) and periods.has_boundary(end) and match @rest {
+    :nothing => start == end
+    :gap(gap) =>
+      gap.start == start and gap.end == end and gap.length == periods.length and gap.later is none
+    :excess(_, _) => false
+  }
 }
 
 // Whether the bars that are left are just the empty ones of the windows' periods from `start` to
@@ -102,10 +103,10 @@ pub spec fn Finished.is_scheduled_gap(
   start: Moment,
   end: Moment,
 ) -> Bool {
-  @first is none and match @rest {
+  @is_just_a_run() and match @rest {
     :nothing => schedule.is_shut(start, end)
     :gap(gap) => gap.length == length and gap.fills(schedule, start, end)
-    :copies(_, _) | :pieces(_, _) => false
+    :excess(_, _) => false
   }
 }
 
@@ -117,8 +118,8 @@ pub spec fn Finished.is_scheduled_gap_after(
   length: Length,
   end: Moment,
 ) -> Bool {
-  @first == bar
-    and Finished { first: none, rest: @rest }.is_scheduled_gap(schedule, length, bar.end, end)
+  @ended == bar
+    and Finished { ..self, ended: none }.is_scheduled_gap(schedule, length, bar.end, end)
 }
 
 // Whether a gap has yet to make just the windows' periods between these times, and won't cut one
