@@ -15,8 +15,7 @@ pub type Builder {
   pub readonly schedule: Schedule?,
   pub readonly open: Bar? = none,        // The bar that's being filled, if one has begun.
   pub readonly reached: Moment? = none,  // An observation from before this time is late.
-  passed: Size = 0,                      // How many of the schedule's windows have closed.
-  has_begun: Bool = false,               // With a schedule, whether time bars have begun.
+  place: Place = :not_begun,             // Where it is in its schedule, if it has one.
 }
   claim if @open?.summary is some(seen) { @reached is some(time) and seen.last_time <= time }
   claim if @rule is :count(target) and @open is not none { 0 < count_of(@open) < target }
@@ -29,17 +28,20 @@ pub type Builder {
   }
 
   claim if @open is some(bar) { not bar.is_partial }
-  claim if @schedule is some(schedule) { schedule.has_passed(@passed, @reached) }
+
+  // With a schedule, the place agrees with the time that's been reached, and with the open bar.
+  claim if @schedule is some(schedule) { schedule.has_closed(@place.windows_closed(), @reached) }
+  claim if @schedule is not none and @reached is not none { @place is :at_window(_) }
   claim if @schedule is some(schedule) and @open is some(bar) {
-    @has_begun
-      and schedule.windows.get(@passed) is some(window)
+    @place is :at_window(at)
+      and schedule.windows.get(at) is some(window)
       and window.holds(bar)
       and if @rule is :time(periods) { window.has_period(bar, periods.length) }
   }
 
-  claim if @rule is :time(_) and @schedule is not none and @reached is not none { @has_begun }
+  // If no time bar is open, the builder is outside the windows, and has reached the latest close.
   claim if @rule is :time(_) and @schedule is some(schedule) and @open is none {
-    @reached == schedule.windows[..@passed].last()?.close
+    @reached == schedule.windows[..@place.windows_closed()].last()?.close
   }
 
 // With a schedule, each bar is kept within one of its windows, and periods are counted from each

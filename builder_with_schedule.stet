@@ -2,26 +2,37 @@
 
 part of bars
 
+// Where a builder is in its schedule, under any rule.
+type Place =
+  // No call has moved it. Time bars will begin with the first that does, and not before.
+  | not_begun
+  // The windows before this index have closed, and their bars have been handed over. This one is
+  // open or is the next to open, and any open bar is in it. After the last close, there's none.
+  | at_window(Size)
+
+fn Place.windows_closed(self) -> Size {
+  if self is :at_window(at) { at } else { 0 }
+}
+
 // Adds an observation that isn't late, and moves on to its window.
 fn Builder.add_in_window(edit self, observation: Observation, schedule: Schedule) -> Finished
     fails Problem {
   proved require identical(@schedule, schedule) and not @is_late(observation)
 
-  at = schedule.index_at(observation.time, from: @passed)
+  at = schedule.index_at(observation.time, from: @place.windows_closed())
   finished = if @rule is :time(periods) and not @is_before_open_end(observation.time) {
     next = schedule.windows[at].bar_at(observation.time, periods.length)
     before = @time_bars_before(next.start, schedule, periods.length)
     @open = Bar { ..next, summary: Summary.of_one(observation) }
     before
-  } else if at > @passed {
+  } else if at > @place.windows_closed() {
     add_after_close(edit @open, observation, @rule)
   } else {
     add_by_rule(edit @open, observation, @rule)
   }
 
   @reached = observation.time
-  @passed = at
-  @has_begun = true
+  @place = :at_window(at)
   finished
 }
 
@@ -38,10 +49,10 @@ fn add_after_close(edit open: Bar?, observation: Observation, rule: Rule) -> Fin
 fn Builder.advance_past_closes(edit self, now: Moment, schedule: Schedule) -> Finished {
   proved require identical(@schedule, schedule) and @rule is not :time(_)
 
-  passed = schedule.closed_by(now, from: @passed)
-  if passed == @passed { return Finished {} }
-  @reached = schedule.windows[passed - 1].close
-  @passed = passed
+  closed = schedule.closed_by(now, from: @place.windows_closed())
+  if closed == @place.windows_closed() { return Finished {} }
+  @reached = schedule.windows[closed - 1].close
+  @place = :at_window(closed)
   Finished { ended: @open.take()?.as_partial() }
 }
 
@@ -55,18 +66,17 @@ fn Builder.advance_time_bars(
   proved require identical(@schedule, schedule) and not @is_before_open_end(now)
   proved require @rule is :time(periods) and periods.length == length
 
-  passed = schedule.closed_by(now, from: @passed)
-  if schedule.windows.get(passed) is some(window) and window.open <= now {
+  closed = schedule.closed_by(now, from: @place.windows_closed())
+  if schedule.windows.get(closed) is some(window) and window.open <= now {
     next = window.bar_at(now, length)
     finished = @time_bars_before(next.start, schedule, length)
     @open = next
     @reached = next.start
-    @passed = passed
-    @has_begun = true
+    @place = :at_window(closed)
     return finished
   }
 
-  reached = schedule.windows[..passed].last()?.close
+  reached = schedule.windows[..closed].last()?.close
   finished = if reached is some(time) {
     @time_bars_before(time, schedule, length)
   } else {
@@ -75,8 +85,7 @@ fn Builder.advance_time_bars(
 
   @open = none
   @reached = reached
-  @passed = passed
-  @has_begun = true
+  @place = :at_window(closed)
   finished
 }
 
@@ -89,9 +98,9 @@ inline fn Builder.time_bars_before(
 ) -> Finished {
   proved require identical(@schedule, schedule) and not @is_before_open_end(until)
 
-  if not @has_begun { return Finished {} }
-  window = schedule.windows.get(@passed) else return Finished {}
+  :at_window(at) = @place else return Finished {}
+  window = schedule.windows.get(at) else return Finished {}
   start = @open?.end else window.open
   if until <= start { return Finished { ended: @open } }
-  Finished { ended: @open, rest: :gap(Gap.in_windows(schedule, @passed, start, until, length)) }
+  Finished { ended: @open, rest: :gap(Gap.in_windows(schedule, at, start, until, length)) }
 }

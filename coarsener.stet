@@ -14,7 +14,7 @@ pub type Coarsener {
   pub readonly open: Bar? = none,        // The coarser bar that's being filled, if one has begun.
   pub readonly reached: Moment? = none,  // A bar that starts before this time is late.
   in_group: NonNegative = 0,             // With a factor, how many finer bars the open one has.
-  passed: Size = 0,                      // How many windows are before the last bar's.
+  last_window: Size = 0,                 // With a schedule, the index of the last bar's window.
 }
   claim if @grouping is :factor(factor) {
     @in_group < factor and (@in_group == 0) == (@open is none)
@@ -28,14 +28,14 @@ pub type Coarsener {
 
   claim if @schedule is some(schedule) {
     if @reached is some(time) {
-      @passed < schedule.windows.size and schedule.windows[@passed].open <= time
+      @last_window < schedule.windows.size and schedule.windows[@last_window].open <= time
     } else {
-      @passed == 0
+      @last_window == 0
     }
   }
 
   claim if @schedule is some(schedule) and @open is some(whole) {
-    schedule.windows.get(@passed) is some(window) and window.holds(whole)
+    schedule.windows.get(@last_window) is some(window) and window.holds(whole)
   }
 
 // With a schedule, each bar is kept within one of its windows, as a builder's is.
@@ -64,10 +64,10 @@ pub fn Coarsener.add(edit self, bar: Bar) -> Finished fails Problem {
   }
 
   if @reached is some(time) and bar.start < time { fail :late(time) }
-  var passed = 0, window: Window? = none
+  var at = 0, window: Window? = none
   if @schedule is some(schedule) {
-    passed = schedule.index_at(bar.start, from: @passed)
-    window = schedule.windows[passed]
+    at = schedule.index_at(bar.start, from: @last_window)
+    window = schedule.windows[at]
   }
 
   finished = match @grouping {
@@ -76,7 +76,7 @@ pub fn Coarsener.add(edit self, bar: Bar) -> Finished fails Problem {
   }
 
   @reached = bar.end
-  @passed = passed
+  @last_window = at
   finished
 }
 

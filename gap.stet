@@ -20,7 +20,7 @@ data LaterWindows {
 }
 
 // There are no more periods than there are microseconds in a Moment's range.
-type PeriodCount = Int where 0 <= it <= 1 << 60
+type PeriodCount = Int where 0 <= it <= 2 * max_moment_micros
 
 // Returns the gap that runs from `start`, in the window at the index `at`, up to `until`.
 inline fn Gap.in_windows(
@@ -86,7 +86,7 @@ fn count_periods(schedule: Schedule, from: Size, until: Moment, length: Length) 
     // No window has more periods than microseconds, so the sum can't overflow.
     invariant 0
       <= count
-      <= if at == from { 0 } else { (1 << 59) + schedule.windows[at - 1].close.micros() }
+      <= if at == from { 0 } else { max_moment_micros + schedule.windows[at - 1].close.micros() }
 
     window = schedule.windows[at]
     if until <= window.open { break }

@@ -2,6 +2,10 @@
 
 part of bars
 
+// A Moment is at most this many microseconds before or after the start of 1970.
+const max_moment_micros = 1 << 59
+const earliest_moment = Moment.epoch() - max_moment_micros * 1us
+
 pub type Length = Duration where it > 0s
 
 // Periods of one length that follow each other, before and after one that starts at `origin`.
@@ -47,5 +51,5 @@ pub spec fn Periods.start_micros(self, time: Moment) -> Int {
 // Whether the period that a time is in starts and ends within a Moment's range.
 pub spec fn Periods.can_cover(self, time: Moment) -> Bool {
   start = @start_micros(time)
-  -(1 << 59) <= start and start + @length.micros() <= 1 << 59
+  -max_moment_micros <= start and start + @length.micros() <= max_moment_micros
 }

@@ -56,16 +56,16 @@ fn Schedule.closed_by(self, time: Moment, from: Size) -> Size {
   claim result == from or @windows[result - 1].close <= time
   claim result == @windows.size or time < @windows[result].close
 
-  var passed = from, stride = 1
-  while stride <= @windows.size - passed and @windows[passed + stride - 1].close <= time {
-    decreases @windows.size - passed
+  var closed = from, stride = 1
+  while stride <= @windows.size - closed and @windows[closed + stride - 1].close <= time {
+    decreases @windows.size - closed
 
-    passed += stride
+    closed += stride
     stride *= 2
   }
 
-  unsure = @windows[passed..].first_items(stride - 1)
-  passed + unsure.partition_point(window => window.close <= time)
+  unsure = @windows[closed..].first_items(stride - 1)
+  closed + unsure.partition_point(window => window.close <= time)
 }
 
 // Returns the index of the window that a time is in. Those before `from` have closed by then.
@@ -112,11 +112,11 @@ spec fn Window.has_boundary(self, time: Moment, length: Length) -> Bool {
 }
 
 // Whether exactly this many windows have closed by a time. None has if there's no time.
-pub spec fn Schedule.has_passed(self, passed: Int, reached: Moment?) -> Bool {
-  time = reached else return passed == 0
-  0 <= passed <= @windows.size
-    and (passed == 0 or @windows[passed - 1].close <= time)
-    and (passed == @windows.size or time < @windows[passed].close)
+pub spec fn Schedule.has_closed(self, closed: Int, reached: Moment?) -> Bool {
+  time = reached else return closed == 0
+  0 <= closed <= @windows.size
+    and (closed == 0 or @windows[closed - 1].close <= time)
+    and (closed == @windows.size or time < @windows[closed].close)
 }
 
 pub spec fn Schedule.has_period(self, bar: Bar, length: Length) -> Bool {

@@ -73,7 +73,7 @@ pub fn time_bars_fill_the_windows(periods: Periods, schedule: Schedule, calls: [
   var finished = List<Bar>()
   for call in calls {
     invariant if finished.last() is some(last) {
-      builder.reached is not none and schedule.is_shut(last.end, builder.edge())
+      builder.reached is not none and schedule.is_shut(last.end, builder.handed_over_until())
     }
 
     before = copy builder
@@ -98,15 +98,18 @@ pub fn scheduled_bars_sum_up_their_periods(
   var finished = List<Bar>()
   for call in calls {
     invariant builder.rule == :time(periods) and identical(builder.schedule, schedule)
-    invariant every bar in finished { bar.end <= builder.edge() }
-    invariant every each in accepted { each.time < (builder.open?.end else builder.edge()) }
+    invariant every bar in finished { bar.end <= builder.handed_over_until() }
+    invariant every each in accepted {
+      each.time < (builder.open?.end else builder.handed_over_until())
+    }
+
     invariant if builder.open is some(open) { sums_up_period(open, accepted) }
     invariant every bar in finished { sums_up_period(bar, accepted) }
 
     before = copy builder
     spec earlier = accepted
     bars = make_call(edit builder, call, edit accepted) catch _ { continue }
-    prove before.edge() <= builder.edge()
+    prove before.handed_over_until() <= builder.handed_over_until()
     prove if builder.open is some(open) and before.open?.start != open.start {
       inside(open, earlier).is_empty()
     }
@@ -143,11 +146,14 @@ fn read_time_bars(
   claim every bar in result { schedule.has_period(bar, periods.length) }
   claim follow_each_other(result, schedule)
   claim every bar in result { is_passed(bar, before, after) }
-  claim if result.first() is some(first) { schedule.is_shut(before.edge(), first.start) }
+  claim if result.first() is some(first) {
+    schedule.is_shut(before.handed_over_until(), first.start)
+  }
+
   claim if result.last() is some(last) {
-    schedule.is_shut(last.end, after.edge())
+    schedule.is_shut(last.end, after.handed_over_until())
   } else if before.reached is not none {
-    schedule.is_shut(before.edge(), after.edge())
+    schedule.is_shut(before.handed_over_until(), after.handed_over_until())
   }
 
   var made = List<Bar>()
@@ -156,7 +162,7 @@ fn read_time_bars(
   prove schedule.has_period(first, periods.length)
   while bars.next() is some(bar) {
     invariant made.last() is some(last)
-      and bars.is_scheduled_gap(schedule, periods.length, last.end, after.edge())
+      and bars.is_scheduled_gap(schedule, periods.length, last.end, after.handed_over_until())
     invariant follow_each_other(made, schedule)
 
     made.push(bar)
@@ -167,9 +173,9 @@ fn read_time_bars(
 
 // Whether a bar is the one that was open or an empty one after it, and is behind the builder now.
 spec fn is_passed(bar: Bar, before: Builder, after: Builder) -> Bool {
-  bar.end <= after.edge()
+  bar.end <= after.handed_over_until()
     and (bar == before.open
-      or (bar.is_empty() and (before.open?.end else before.edge()) <= bar.start))
+      or (bar.is_empty() and (before.open?.end else before.handed_over_until()) <= bar.start))
 }
 
 spec fn follow_each_other(bars: [Bar], schedule: Schedule) -> Bool {

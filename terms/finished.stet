@@ -153,15 +153,24 @@ spec fn Gap.is_rest_of(self, window: Window, until: Moment) -> Bool {
 pub spec fn Finished.leads_from(self, before: Builder, after: Builder) -> Bool {
   schedule = before.schedule else return true
   :time(periods) = before.rule else return true
-  if not before.has_begun or before.edge() == after.edge() { return @bars_left() == 0 }
+  if before.place is :not_begun or before.handed_over_until() == after.handed_over_until() {
+    return @bars_left() == 0
+  }
+
   if before.open is some(bar) {
-    @is_scheduled_gap_after(bar, schedule, periods.length, after.edge())
+    @is_scheduled_gap_after(bar, schedule, periods.length, after.handed_over_until())
   } else {
-    @is_scheduled_gap(schedule, periods.length, before.edge(), after.edge())
+    @is_scheduled_gap(
+      schedule,
+      periods.length,
+      before.handed_over_until(),
+      after.handed_over_until(),
+    )
   }
 }
 
-// The time before which a builder has no more time bars to hand over.
-pub spec fn Builder.edge(self) -> Moment {
-  @open?.start else @reached else Moment.epoch() - (1 << 59) * 1us
+// The time before which a builder has no more time bars to hand over. One that has reached no time
+// yet has handed over none, which the earliest Moment stands for.
+pub spec fn Builder.handed_over_until(self) -> Moment {
+  @open?.start else @reached else earliest_moment
 }
