@@ -127,7 +127,7 @@ pub spec fn Finished.is_scheduled_gap_after(
 spec fn Gap.fills(self, schedule: Schedule, from: Moment, until: Moment) -> Bool {
   windows = schedule.windows
   from <= until
-    and @start == from
+    and schedule.is_shut(from, @start)
     and (every window in windows {
       if window.covers(until) { window.has_boundary(until, @length) }
     })
