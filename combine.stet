@@ -9,22 +9,11 @@ pub data Series { finished: List<Bar> = [], open: Bar? = none }
 pub fn combine(bars: [Bar]) -> Bar? fails Problem {
   claim succeeds == (are_in_order(bars) and fit_in_one(bars))
   claim if fails problem { is_fault_of(problem, bars) }
-  claim if succeeds { (result is none) == bars.is_empty() }
-  claim if succeeds { quantity_of(result) == total_quantity(bars) }
-  claim if succeeds and result is some(whole) {
-    whole.is_empty() == bars.all(bar => bar.is_empty())
-  }
-
   claim if succeeds { spans(result, bars) }
 
-  // The high and the low are those of some finer bar, and no finer bar goes beyond them.
-  claim if succeeds and result?.summary is some(seen) {
-    (any bar in bars { bar.summary?.high == seen.high })
-      and (any bar in bars { bar.summary?.low == seen.low })
-      and every bar in bars {
-        if bar.summary is some(finer) { seen.low <= finer.low and finer.high <= seen.high }
-      }
-  }
+  // This follows from `spans`. It says the package's first rule directly, so that a slip in that
+  // long term can't lose any quantity.
+  claim if succeeds { quantity_of(result) == total_quantity(bars) }
 
   var whole: Bar? = none
   for at, bar in bars {

@@ -24,25 +24,8 @@ pub type Call = add(Observation) | advance(Moment) | set_target(Positive)
 pub data Outcome { accepted: List<Observation>, finished: List<Bar>, open: Bar? }
 
 // The quantities in all bars, including partial ones and the open one, equal the quantity accepted.
-pub fn quantity_is_kept(rule: Rule, schedule: Schedule?, calls: [Call]) -> Outcome {
-  claim total_quantity(result.finished) + quantity_of(result.open) == received(result.accepted)
-
-  var builder = Builder(rule, schedule), accepted = List<Observation>(), finished = List<Bar>()
-  for call in calls {
-    var bars = make_call(edit builder, call, edit accepted) catch _ { continue }
-    spec total = total_quantity(finished) + bars.quantity()
-    while bars.next() is some(bar) {
-      invariant total_quantity(finished) + bars.quantity() == total
-
-      finished.push(bar)
-    }
-  }
-
-  Outcome { accepted, finished, open: builder.open }
-}
-
-// The same goes for a caller who reads only so many of each call's bars, keeps the rest, and reads
-// them after all the calls.
+// The caller reads up to so many of each call's bars at once, which may be all of them, keeps the
+// rest, and reads those after all the calls.
 pub fn stopping_early_loses_nothing(
   rule: Rule,
   schedule: Schedule?,

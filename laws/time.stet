@@ -3,13 +3,11 @@
 part of proved
 
 // Time bars cover one period each, with no gap or overlap, from the first observation to the last.
-// Each of them is true to the observations in its period.
-pub fn time_bars_are_true(periods: Periods, calls: [Call]) -> Outcome {
+// The next law says what they hold.
+pub fn time_bars_are_unbroken(periods: Periods, calls: [Call]) -> Outcome {
   claim if result.open is some(open) {
     is_unbroken(result.finished, periods, open.start)
       and periods.has(open)
-      and (every bar in result.finished { is_true_to(bar, result.accepted) })
-      and is_true_to(open, result.accepted)
       and all_between(result.accepted, (result.finished.first() else open).start, open.end)
   } else {
     result.accepted.is_empty() and result.finished.is_empty()
@@ -20,16 +18,15 @@ pub fn time_bars_are_true(periods: Periods, calls: [Call]) -> Outcome {
     invariant builder.rule == :time(periods)
     invariant if builder.open is none { accepted.is_empty() and finished.is_empty() }
     invariant if builder.open is some(open) { is_unbroken(finished, periods, open.start) }
-    invariant if builder.open is some(open) { is_true_to(open, accepted) }
     invariant if builder.open is some(open) {
       all_between(accepted, (finished.first() else open).start, open.end)
     }
 
-    invariant every bar in finished { is_true_to(bar, accepted) }
-
     var bars = make_call(edit builder, call, edit accepted) catch _ { continue }
     first = bars.next() else continue
+    prove builder.open is some(open) and bars.is_gap(periods, first.end, open.start)
     finished.push(first)
+    prove is_unbroken(finished, periods, first.end)
     spec origin = finished[0].start
     while bars.next() is some(bar) {
       invariant finished.last() is some(last)
@@ -46,7 +43,8 @@ pub fn time_bars_are_true(periods: Periods, calls: [Call]) -> Outcome {
   Outcome { accepted, finished, open: builder.open }
 }
 
-// Each time bar sums up and counts the observations in its period.
+// Each time bar sums up and counts the observations in its period, so it's empty just if there were
+// none.
 pub fn time_bars_sum_up_their_periods(periods: Periods, calls: [Call]) -> Outcome {
   claim every bar in result.finished { sums_up_period(bar, result.accepted) }
   claim if result.open is some(open) { sums_up_period(open, result.accepted) }
@@ -137,20 +135,6 @@ spec fn is_unbroken(bars: [Bar], periods: Periods, end: Moment) -> Bool {
   (every bar in bars { periods.has(bar) and bar.end <= end })
     and (every at in 1..bars.size { bars[at - 1].end == bars[at].start })
     and if bars.last() is some(last) { last.end == end }
-}
-
-// Whether a bar is empty just if nothing was observed in its period, and otherwise has the highest
-// and lowest values that were.
-spec fn is_true_to(bar: Bar, observations: [Observation]) -> Bool {
-  if bar.summary is some(seen) {
-    (every each in observations {
-      if is_in(each, bar) { seen.low <= each.value <= seen.high }
-    })
-      and (any each in observations { is_in(each, bar) and each.value == seen.high })
-      and (any each in observations { is_in(each, bar) and each.value == seen.low })
-  } else {
-    every each in observations { not is_in(each, bar) }
-  }
 }
 
 spec fn is_in(observation: Observation, bar: Bar) -> Bool {

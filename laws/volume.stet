@@ -41,8 +41,10 @@ pub fn volume_bars_are_exact(first: Positive, schedule: Schedule?, calls: [Call]
 pub data Targeted { finished: List<(Bar, Positive)>, builder: Builder, target: Positive }
 
 // With the observations' quantities laid end to end, each volume bar sums up the next `target`
-// units. So every unit is in one bar, at the value that it was observed with. This is for a target
-// that's never changed.
+// units. This is for a target that's never changed.
+//
+// It adds to `volume_bars_share_out_the_units` just where each cut falls. So an observation with no
+// quantity, that comes after a bar is full, is in the next bar and not in that one.
 pub fn volume_bars_sum_up_their_units(target: Positive, calls: [Call]) -> Outcome {
   require not calls.any(call => call is :set_target(_))
 
@@ -114,6 +116,9 @@ spec fn stretch(observations: [Observation], from: Int, size: Positive) -> Stret
 
 // However the target is changed, the volume bars are the observations cut up in order, with none
 // left over. So every unit is in one bar, at the value that it was observed with.
+//
+// It adds changes of target to `volume_bars_sum_up_their_units`, but takes each bar's word for its
+// size. `volume_bars_are_exact` says what that is.
 pub fn volume_bars_share_out_the_units(target: Positive, calls: [Call]) -> Outcome {
   claim is_cut_from(result.open, result.accepted)
   claim are_cut_from(result.finished, left_by(result.open, result.accepted))
