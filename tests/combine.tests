@@ -2,24 +2,24 @@ import bars { Bar, Periods, Problem, Rule, Series, coarsen, coarsen_by_time, com
 import ./helpers { Few, Move, Origin, at, build, observations_of, seen, show, shown }
 
 // Six bars of a minute, of which the second, fourth and fifth are empty.
-fn minutes() -> List<Bar> {
+fn six_minutes() -> List<Bar> {
   observations = [seen(0, 10, 3), seen(130, 30, 1), seen(300, 7, 2), seen(360, 1, 1)]
   build(:time(Periods(1m)), observations).finished
 }
 
 test "a combined bar weighs each bar's average by its quantity" {
-  whole = combine(minutes()[..3])
+  whole = combine(six_minutes()[..3])
   expect show(whole) == "0-180 10/30/10/30 x4"
   expect whole?.summary?.average() == 15
 }
 
 test "empty bars add their time to a combined bar, and no values" {
-  expect show(combine(minutes()[1..5])) == "60-300 30/30/30/30 x1"
-  expect show(combine(minutes()[3..5])) == "180-300 empty"
+  expect show(combine(six_minutes()[1..5])) == "60-300 30/30/30/30 x1"
+  expect show(combine(six_minutes()[3..5])) == "180-300 empty"
 }
 
 test "a bar that's combined, or made by a factor, is partial if any of its bars is" {
-  var fine = minutes()
+  var fine = six_minutes()
   fine[each(0, 1, 2)].is_partial = true
   expect show(combine(fine)) == "partial 0-360 10/30/7/7 x6"
   expect shown(coarsen(fine, 3))
@@ -30,8 +30,8 @@ test "a bar that's combined, or made by a factor, is partial if any of its bars 
 }
 
 test "a period's bar isn't partial, even if its bars are" {
-  fine = minutes().map(bar => Bar { ..bar, is_partial: true })
-  expect coarsen_by_time(fine, Periods(4m)) == coarsen_by_time(minutes(), Periods(4m))
+  fine = six_minutes().map(bar => Bar { ..bar, is_partial: true })
+  expect coarsen_by_time(fine, Periods(4m)) == coarsen_by_time(six_minutes(), Periods(4m))
 }
 
 test "no bars make no bars" {
@@ -41,11 +41,11 @@ test "no bars make no bars" {
 }
 
 test "bars that are left over make the open bar" {
-  expect shown(coarsen(minutes(), 4)) == ["0-240 10/30/10/30 x4", "open: 240-360 7/7/7/7 x2"]
+  expect shown(coarsen(six_minutes(), 4)) == ["0-240 10/30/10/30 x4", "open: 240-360 7/7/7/7 x2"]
 }
 
 test "a bar that starts before the last one ends is refused, even in a different group" {
-  pair = [minutes()[2], minutes()[each(0, 2)]]
+  pair = [six_minutes()[2], six_minutes()[each(0, 2)]]
   expect combine(pair) fails Problem.late(at(180))
   expect coarsen(pair, each(1, 2)) fails Problem.late(at(180))
   expect coarsen_by_time(pair, Periods(1m)) fails Problem.late(at(180))
@@ -92,28 +92,28 @@ test "coarsening gives the bars that a larger target would have" (
 }
 
 test "coarser time bars line up with the clock, wherever the finer ones begin" {
-  expect shown(coarsen_by_time(minutes()[1..5], Periods(2m)))
+  expect shown(coarsen_by_time(six_minutes()[1..5], Periods(2m)))
     == ["0-120 empty", "120-240 30/30/30/30 x1", "open: 240-360 empty"]
 }
 
 test "a period is finished once its bars reach its end" {
-  expect coarsen_by_time(minutes()[..2], Periods(3m)).finished.is_empty()
-  expect shown(coarsen_by_time(minutes()[..3], Periods(3m)))
+  expect coarsen_by_time(six_minutes()[..2], Periods(3m)).finished.is_empty()
+  expect shown(coarsen_by_time(six_minutes()[..3], Periods(3m)))
     == ["0-180 10/30/10/30 x4", "open: none"]
 }
 
 test "a period with no bars is left out, and not called empty" {
-  expect shown(coarsen_by_time([minutes()[0], minutes()[5]], Periods(2m)))
+  expect shown(coarsen_by_time([six_minutes()[0], six_minutes()[5]], Periods(2m)))
     == ["0-120 10/10/10/10 x3", "240-360 7/7/7/7 x2", "open: none"]
 }
 
 test "a period whose first bars weren't given is still finished, and sums up just the rest" {
-  expect shown(coarsen_by_time(minutes()[2..3], Periods(3m)))
+  expect shown(coarsen_by_time(six_minutes()[2..3], Periods(3m)))
     == ["0-180 30/30/30/30 x1", "open: none"]
 }
 
 test "a bar that's in two periods is refused" {
-  expect coarsen_by_time(minutes(), Periods(90s)) fails Problem.crosses(at(90))
+  expect coarsen_by_time(six_minutes(), Periods(90s)) fails Problem.crosses(at(90))
 
   // This bar ends at 60 too, but unlike a time bar it has an observation there.
   pair = build(:count(2), [seen(10, 1, 1), seen(60, 2, 1)]).finished

@@ -1,5 +1,6 @@
 import bars {
-  Bar, Builder, Finished, NonNegative, Observation, Rule, Schedule, Series, Summary, Window,
+  Bar, Builder, Finished, NonNegative, Observation, Periods, Positive, Rule, Schedule, Series,
+  Summary, Window,
 }
 
 pub fn at(second: Int) -> Moment { Moment.from_seconds(second) }
@@ -12,6 +13,8 @@ pub fn schedule_of(seconds: [(Int, Int)]) -> Schedule {
   Schedule(seconds.map(((open, close)) => Window { open: at(open), close: at(close) }))
 }
 
+pub const by_the_minute = Rule.time(Periods(1m))
+
 // The schedule of most examples. Its last two windows touch.
 pub fn three_windows() -> Schedule { schedule_of([(30, 180), (300, 400), (400, 450)]) }
 
@@ -19,6 +22,17 @@ pub fn build(rule: Rule, observations: [Observation], schedule: Schedule? = none
   var builder = Builder(rule, schedule), finished = List<Bar>()
   for observation in observations { finished.append(builder.add(observation).list()) }
   Series { finished, open: builder.open }
+}
+
+// A call to a builder.
+pub type Event = observed(Observation) | tick(Moment) | changed(Positive)
+
+pub fn send(edit builder: Builder, event: Event) -> Finished {
+  match event {
+    :observed(observation) => builder.add(observation)
+    :tick(now) => builder.advance(now)
+    :changed(target) => builder.set_target(target)
+  }
 }
 
 // Writes a bar as "START-END OPEN/HIGH/LOW/CLOSE xQUANTITY", with its times in seconds. A partial
@@ -40,11 +54,24 @@ pub fn shown(series: Series) -> List<Text> {
 // Generated numbers are kept small, so that ties and exact fits are common.
 pub type Few = Int where 1 <= it <= 6
 pub type Origin = Int where -30 <= it <= 30
+pub type SmallQuantity = Int where 0 <= it <= 15
+
+// A quantity from a feed that can't be trusted.
+pub type Quantity = small(SmallQuantity) | nothing | wide(NonNegative) | near_most(SmallQuantity)
+
+pub fn Quantity.amount(self) -> NonNegative {
+  match self {
+    :small(n) => n
+    :nothing => 0
+    :wide(n) => n
+    :near_most(less) => Int.max_value() - less
+  }
+}
 
 pub data Move {
   wait: Int where 0 <= it <= 8,
   value: Int where -6 <= it <= 6,
-  quantity: Int where 0 <= it <= 15,
+  quantity: SmallQuantity,
 }
 
 // The series starts a little before 1970, so that it has times on both sides.
@@ -60,6 +87,7 @@ pub fn observations_of(moves: [Move]) -> List<Observation> {
 
 // A window, and the wait before it. They're often short, so that one call passes several.
 pub data Shift { wait: Int where -3 <= it <= 6, length: Int where 1 <= it <= 14 }
+pub type Shifts = List<Shift> where it.size <= 20
 
 pub fn schedule_from(shifts: [Shift]) -> Schedule {
   var close = -20, seconds = List<(Int, Int)>()

@@ -4,19 +4,15 @@
 // Such a feed can finish billions of bars. So the model works out any one bar from its position in
 // the series, and only the first few that each call finishes are read.
 
-import bars {
-  Bar, Builder, Finished, Length, NonNegative, Observation, Periods, Positive, Problem, Rule,
-}
-import ./helpers { Few, Piece, bar_of, summary_of, whole }
+import bars { Bar, Builder, Length, NonNegative, Observation, Periods, Positive, Problem, Rule }
+import ./helpers { Event, Few, Piece, Quantity, bar_of, send, summary_of, whole }
 
 type Step = Int where -2 <= it <= 8
 type SmallValue = Int where -6 <= it <= 6
-type SmallQuantity = Int where 0 <= it <= 15
 
 // Each of these is often small, so that ties and exact fits are still common.
 type When = step(Step) | jump(Moment)
 type Value = small(SmallValue) | wide(Int) | lowest | highest
-type Quantity = small(SmallQuantity) | wide(NonNegative) | near_most(SmallQuantity)
 type Call = add(When, Value, Quantity) | add_now(Value, Quantity) | advance(When)
 type Calls = List<Call> where it.size <= 40
 
@@ -59,12 +55,11 @@ fn compare(rule: Rule, calls: [Call]) {
   }
 }
 
-type Event = observed(Observation) | tick(Moment)
-
 fn Event.time(self) -> Moment {
   match self {
     :observed(observation) => observation.time
     :tick(now) => now
+    :changed(_) => panic("this feed never changes the target")
   }
 }
 
@@ -92,19 +87,8 @@ fn observed(time: Moment, value: Value, quantity: Quantity) -> Event {
       :lowest => Int.min_value()
       :highest => Int.max_value()
     },
-    quantity: match quantity {
-      :small(n) => n
-      :wide(n) => n
-      :near_most(less) => Int.max_value() - less
-    },
+    quantity: quantity.amount(),
   })
-}
-
-fn send(edit builder: Builder, event: Event) -> Finished {
-  match event {
-    :observed(observation) => builder.add(observation)
-    :tick(now) => builder.advance(now)
-  }
 }
 
 // The model keeps nothing but the calls that were accepted.

@@ -6,7 +6,7 @@ import bars {
   Bar, Coarsener, Grouping, Length, Periods, Positive, Problem, Schedule, Series, Window, coarsen,
   coarsen_by_time,
 }
-import ./helpers { Few, Piece, Shift, periods_of, summary_of }
+import ./helpers { Few, Piece, Quantity, Shift, periods_of, summary_of }
 
 type Gap = Int where -2 <= it <= 4
 type Span = Int where 0 <= it <= 3
@@ -14,7 +14,6 @@ type Small = Int where 0 <= it <= 6
 
 // Each of these is often small, so that ties and exact fits are still common.
 type Start = next | after(Gap) | jump(Moment) | near_the_end(Small)
-type Quantity = small(Small) | near_most(Small)
 type Contents = nothing | at_start(Int, Quantity) | at_end(Int, Quantity)
 data Offer { start: Start, span: Span, contents: Contents, is_partial: Bool }
 type Offers = List<Offer> where it.size <= 30
@@ -98,13 +97,6 @@ fn bar_for(offer: Offer, reached: Moment) -> Bar {
   }
 
   Bar { start, end, summary: summary_of(pieces), is_partial: offer.is_partial }
-}
-
-fn Quantity.amount(self) -> Int {
-  match self {
-    :small(n) => n
-    :near_most(less) => Int.max_value() - less
-  }
 }
 
 // Cuts the whole list into groups, and sums up the observations behind each.

@@ -2,11 +2,10 @@
 // neither.
 
 import bars { Bar, Builder, Coarsener, Grouping, Periods, Problem, Rule }
-import ./helpers { Few, Shift, at, schedule_from, seen }
+import ./helpers { Few, Shifts, at, schedule_from, seen }
 
 type Second = Int where -25 <= it <= 40
 type Starts = List<(Second, Few)> where it.size <= 20
-type Shifts = List<Shift> where it.size <= 10
 
 test "a coarsener's refusal names something that its caller has" (
   starts: Starts,

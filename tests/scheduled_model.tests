@@ -3,7 +3,7 @@
 
 import bars { Bar, Builder, Observation, Periods, Problem, Rule, Schedule, Series }
 import ./helpers {
-  Few, Origin, Shift, at, build, periods_of, schedule_from, seen, summary_of, whole,
+  Few, Origin, Shifts, at, build, periods_of, schedule_from, seen, summary_of, whole,
 }
 
 type Wait = Int where -4 <= it <= 8
@@ -18,7 +18,6 @@ data Call {
 }
 
 type Calls = List<Call> where it.size <= 25
-type Shifts = List<Shift> where it.size <= 20
 
 test "scheduled time bars match the model" (
   shifts: Shifts,

@@ -1,9 +1,9 @@
 // Time bars with a schedule.
 
-import bars { Builder, Finished, Periods, Problem, Rule, Schedule, Window }
-import ./helpers { at, build, schedule_of, seen, show, show_each, shown, three_windows }
-
-const minutes = Rule.time(Periods(1m))
+import bars { Builder, Finished, Periods, Problem, Schedule, Window }
+import ./helpers {
+  at, build, by_the_minute, schedule_of, seen, show, show_each, shown, three_windows,
+}
 
 test "time bars are counted from each opening and end at each close, whatever their origin" {
   var builder = Builder(:time(Periods(1m, at(each(0, 7)))), three_windows())
@@ -17,7 +17,7 @@ test "time bars are counted from each opening and end at each close, whatever th
 }
 
 test "the clock hands over the rest of each window, and leaves no bar open outside them" {
-  var builder = Builder(minutes, three_windows())
+  var builder = Builder(by_the_minute, three_windows())
   expect builder.advance(at(0)).size() == 0
   expect builder.open is none
   expect show_each(builder.add(seen(100, 5, 1))) == ["30-90 empty"]
@@ -29,7 +29,7 @@ test "the clock hands over the rest of each window, and leaves no bar open outsi
 }
 
 test "a clock that's first read between windows begins the series at the next opening" {
-  var builder = Builder(minutes, three_windows())
+  var builder = Builder(by_the_minute, three_windows())
   expect builder.advance(at(each(180, 299))).size() == 0
   expect builder.advance(at(100)).size() == 0
   expect builder.add(seen(100, 5, 1)) fails Problem.late(at(180))
@@ -37,13 +37,13 @@ test "a clock that's first read between windows begins the series at the next op
 }
 
 test "a refused observation doesn't begin the series" {
-  var builder = Builder(minutes, three_windows())
+  var builder = Builder(by_the_minute, three_windows())
   expect builder.add(seen(0, 5, 1)) fails Problem.closed(at(0))
   expect builder.add(seen(370, 5, 1)).size() == 0
 }
 
 test "the clock opens a window's first bar as the one that touches it closes" {
-  var builder = Builder(minutes, three_windows())
+  var builder = Builder(by_the_minute, three_windows())
   _ = builder.advance(at(399))
   expect show_each(builder.advance(at(400))) == ["360-400 empty"]
   expect show(builder.open) == "400-450 empty"
@@ -70,7 +70,7 @@ test "a period that's longer than all of time ends at the close, and isn't out o
 }
 
 test "bars that were handed over can be read after later calls" {
-  var builder = Builder(minutes, three_windows())
+  var builder = Builder(by_the_minute, three_windows())
   _ = builder.advance(at(100))
   earlier = builder.advance(at(360))
   later = builder.advance(at(500))
@@ -79,7 +79,7 @@ test "bars that were handed over can be read after later calls" {
 }
 
 test "the number of bars left falls as they're read, and a copy keeps its own" {
-  var builder = Builder(minutes, schedule_of([(0, 100), (200, 300), (400, 450)]))
+  var builder = Builder(by_the_minute, schedule_of([(0, 100), (200, 300), (400, 450)]))
   expect builder.add(seen(5, 1, 1)).size() == 0
   var finished = builder.advance(at(500)), after_two: Finished? = none
   expected = ["0-60 1/1/1/1 x1", "60-100 empty", "200-260 empty", "260-300 empty", "400-450 empty"]

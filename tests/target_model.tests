@@ -1,18 +1,17 @@
 // Changes a builder's target among any other calls, with and without a schedule, and compares it
 // with a plain model. The bars that it returns are only read once all the calls have been made.
 
-import bars { Bar, Builder, Finished, NonNegative, Observation, Positive, Problem, Schedule }
-import ./helpers { Few, Piece, Shift, at, bar_of, schedule_from, seen, whole }
+import bars { Bar, Builder, Finished, Observation, Positive, Problem, Schedule }
+import ./helpers {
+  Event, Few, Piece, Quantity, Shifts, at, bar_of, schedule_from, seen, send, whole,
+}
 
 type Wait = Int where -2 <= it <= 4
-type SmallQuantity = Int where 0 <= it <= 15
 type Offset = Int where -2 <= it <= 2
 
-type Quantity = small(SmallQuantity) | nothing | wide(NonNegative) | near_most(SmallQuantity)
 type Target = small(Few) | near_held(Offset) | wide(Positive) | most
 type Call = add(Wait, Int, Quantity) | advance(Wait) | set_target(Target)
 type Calls = List<Call> where it.size <= 40
-type Shifts = List<Shift> where it.size <= 20
 
 // A call can finish billions of bars, so only this many of them are compared.
 const most_read = 20
@@ -28,7 +27,7 @@ test "volume bars match the model as their target changes" (
   for call in calls {
     if call is :add(wait, _, _) | :advance(wait) { second += wait }
     event: Event = match call {
-      :add(_, value, quantity) => :observed(seen(second, value, quantity_of(quantity)))
+      :add(_, value, quantity) => :observed(seen(second, value, quantity.amount()))
       :advance(_) => :tick(at(second))
       :set_target(next) => :changed(target_of(next, model.held()))
     }
@@ -51,31 +50,12 @@ test "volume bars match the model as their target changes" (
   }
 }
 
-fn quantity_of(quantity: Quantity) -> NonNegative {
-  match quantity {
-    :small(n) => n
-    :nothing => 0
-    :wide(n) => n
-    :near_most(less) => Int.max_value() - less
-  }
-}
-
 fn target_of(target: Target, held: Int) -> Positive {
   match target {
     :small(n) => n
     :near_held(offset) => max(held.saturating_add(offset), 1)
     :wide(n) => n
     :most => Int.max_value()
-  }
-}
-
-type Event = observed(Observation) | tick(Moment) | changed(Positive)
-
-fn send(edit builder: Builder, event: Event) -> Finished {
-  match event {
-    :observed(observation) => builder.add(observation)
-    :tick(now) => builder.advance(now)
-    :changed(target) => builder.set_target(target)
   }
 }
 

@@ -1,15 +1,13 @@
 import bars { Bar, Builder, Periods, Problem, Rule, Series }
-import ./helpers { Few, Move, at, build, observations_of, seen, show, shown }
-
-const minutes = Rule.time(Periods(1m))
+import ./helpers { Few, Move, at, build, by_the_minute, observations_of, seen, show, shown }
 
 test "a time bar covers its start but not its end" {
-  series = build(minutes, [seen(61, 10, 1), seen(119, 12, 2), seen(120, 9, 4)])
+  series = build(by_the_minute, [seen(61, 10, 1), seen(119, 12, 2), seen(120, 9, 4)])
   expect shown(series) == ["60-120 10/12/10/12 x3", "open: 120-180 9/9/9/9 x4"]
 }
 
 test "a period with no observations has an empty bar" {
-  series = build(minutes, [seen(0, 10, 1), seen(200, 12, 2)])
+  series = build(by_the_minute, [seen(0, 10, 1), seen(200, 12, 2)])
   expect shown(series)
     == ["0-60 10/10/10/10 x1", "60-120 empty", "120-180 empty", "open: 180-240 12/12/12/12 x2"]
 
@@ -17,7 +15,7 @@ test "a period with no observations has an empty bar" {
 }
 
 test "a bar whose observations have no quantity isn't empty" {
-  expect build(minutes, [seen(0, 10, 0)]).open?.is_empty() == false
+  expect build(by_the_minute, [seen(0, 10, 0)]).open?.is_empty() == false
 }
 
 test "periods line up with their origin, before it and before 1970" {
@@ -41,7 +39,7 @@ test "weeks start on Mondays with the origin that README.md gives" {
 }
 
 test "the clock finishes bars when no observation does" {
-  var builder = Builder(minutes)
+  var builder = Builder(by_the_minute)
   _ = builder.add(seen(10, 5, 1))
   expect builder.advance(at(each(-100, 59))).size() == 0
   expect builder.advance(at(120)).map(bar => show(bar)) == ["0-60 5/5/5/5 x1", "60-120 empty"]
@@ -49,13 +47,13 @@ test "the clock finishes bars when no observation does" {
 }
 
 test "the clock can start a series before its first observation" {
-  var builder = Builder(minutes)
+  var builder = Builder(by_the_minute)
   expect builder.advance(at(0)).size() == 0
   expect builder.add(seen(70, 5, 1)).map(bar => show(bar)) == ["0-60 empty"]
 }
 
 test "an observation behind the clock is only late if its bar is finished" {
-  var builder = Builder(minutes)
+  var builder = Builder(by_the_minute)
   _ = builder.advance(at(90))
   expect builder.add(seen(59, 5, 1)) fails Problem.late(at(60))
   _ = builder.add(seen(60, 6, 1))
@@ -63,7 +61,7 @@ test "an observation behind the clock is only late if its bar is finished" {
 }
 
 test "a clock that ticks again within a period makes no observation late" {
-  var builder = Builder(minutes)
+  var builder = Builder(by_the_minute)
   _ = builder.advance(at(70))
   _ = builder.advance(at(100))
   _ = builder.add(seen(65, 5, 1))
@@ -73,7 +71,7 @@ test "a clock that ticks again within a period makes no observation late" {
 }
 
 test "a clock that's set back lets no late observation in" {
-  var builder = Builder(minutes)
+  var builder = Builder(by_the_minute)
   _ = builder.add(seen(100, 5, 1))
   _ = builder.advance(at(each(10, 70)))
   expect builder.add(seen(99, 6, 1)) fails Problem.late(at(100))
@@ -105,7 +103,7 @@ test "a period that doesn't fit in a Moment's range is refused, and not cut shor
 }
 
 test "an observation that would overflow a time bar is refused" {
-  var builder = Builder(minutes)
+  var builder = Builder(by_the_minute)
   _ = builder.add(seen(0, 5, Int.max_value()))
   expect builder.add(seen(1, 5, 1)) fails :too_large
   expect builder.add(seen(60, 5, 1)).size() == 1
@@ -128,7 +126,7 @@ test "following the clock finishes the same bars, only sooner" (moves: List<Move
 }
 
 test "a time with a digit too many is accepted, and makes the good ones after it late" {
-  var builder = Builder(minutes)
+  var builder = Builder(by_the_minute)
   expect builder.add(seen(1_799_227_800, 1, 1)).size() == 0
   expect builder.add(seen(17_992_278_010, 1, 1)).size() == 269_884_170
   expect builder.add(seen(1_799_227_802, 1, 1)) fails Problem.late(at(17_992_278_010))
