@@ -18,12 +18,10 @@ None.
 ## Other rules
 - An observation with a quantity of 0 moves the open, high, low and close, and has no weight in the average. A time bar that has only such observations isn't empty.
 - After a quantity near the largest Int, observations are too large until the bar ends, which a count bar then does only with quantities of 0.
-- A count, volume or range bar starts at its first observation and ends at its last.
 - An observation that exactly fills a volume bar leaves nothing in the next, and no bar is open until another arrives.
 - `float_average()` is right to 15 digits, and is never below the low or above the high, taken as floats.
 - Periods have a fixed length, so only a schedule makes them follow calendar months or daylight saving.
 - With a schedule, time bars begin with the period of the first call that's accepted. If that's an `advance` to a time outside the windows, they begin at the next opening.
 - A schedule may have no windows, and then every observation and bar is refused as closed.
 - With a schedule, a whole list that has a late bar is refused as late, even if an earlier bar is in no window.
-- A coarsener has no clock. So a group or a period that a close cuts short stays open until a bar shows that, by reaching the close or being from a later window, or for a group, by being partial.
 - A builder isn't saved or resumed, and nor is a coarsener. Bars have no saved format.
