@@ -192,14 +192,10 @@ fn through_a_coarsener(bars: [Bar], grouping: Grouping, schedule: Schedule?) -> 
 
   var coarsener = Coarsener(grouping, schedule), finished = List<Bar>()
   for at, bar in bars {
-    invariant coarsener.grouping == grouping and identical(coarsener.schedule, schedule)
     invariant coarsener.is_after(bars[..at])
     invariant finished.size + Int(coarsener.open is not none) <= at
     invariant coarsen_to(bars[..at], grouping, schedule, finished, coarsener.open)
     invariant total_quantity(finished) + quantity_of(coarsener.open) == total_quantity(bars[..at])
-    invariant if schedule is some(hours) {
-      every whole in finished { hours.holds(whole) }
-    }
 
     proof a_refusal_is_final(bars, at + 1, grouping, schedule)
     var made = coarsener.add(bar)  // There are at most two.

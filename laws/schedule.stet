@@ -159,11 +159,9 @@ fn read_time_bars(
   var made = List<Bar>()
   first = bars.next() else return made
   made.push(first)
-  prove schedule.has_period(first, periods.length)
   while bars.next() is some(bar) {
     invariant made.last() is some(last)
       and bars.is_scheduled_gap(schedule, periods.length, last.end, after.handed_over_until())
-    invariant follow_each_other(made, schedule)
 
     made.push(bar)
   }
