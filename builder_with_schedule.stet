@@ -49,8 +49,9 @@ fn add_after_close(edit open: Bar?, observation: Observation, rule: Rule) -> Fin
 fn Builder.advance_past_closes(edit self, now: Moment, schedule: Schedule) -> Finished {
   proved require identical(@schedule, schedule) and @rule is not :time(_)
 
+  window = schedule.windows.get(@place.windows_closed()) else return Finished {}
+  if now < window.close { return Finished {} }
   closed = schedule.closed_by(now, from: @place.windows_closed())
-  if closed == @place.windows_closed() { return Finished {} }
   @reached = schedule.windows[closed - 1].close
   @place = :at_window(closed)
   Finished { ended: @open.take()?.as_partial() }
